@@ -1,0 +1,3 @@
+# onebuild
+
+Folds a burst of rebuild requests into one run and at most one follow-up, using two file locks and no daemon.
