@@ -1,0 +1,126 @@
+// The record of recent runs, and the rule for which run answers a request. Nothing here does I/O.
+
+// How many runs the record keeps.
+pub const max_runs = 16
+
+// A reading of the clock that all processes share. Unlike the time of day it never goes back, but
+// it starts again at each boot.
+pub data Instant { boot: u64, nanos: Int }
+
+// A hash of a command and its working folder. Requests for the same job can share a build.
+pub type Job = Int where 0 <= it < job_count
+pub const job_count = 1 << 61
+
+pub data Request { job: Job, arrived: Instant }
+
+// With its start time, a process ID names one process even after the ID has been reused.
+pub data BuildProcess { pid: Pid, start_time: Int }
+pub type Pid = Int where it > 0
+
+pub type Ending = exited(u8) | killed(SignalNumber)
+pub type SignalNumber = u8 where 1 <= it <= 127
+
+pub type State =
+  | running(BuildProcess)
+  | ended(Ending)
+  | lost  // The build is over, but nobody saw how it ended.
+
+pub data Run { number: Int, job: Job, began: Instant, state: State }
+
+// The runs, oldest first.
+pub type Record { pub readonly runs: List<Run> = [] }
+  claim @runs.size <= max_runs
+  claim every at in 0..@runs.size - 1 { @runs[at].state is not :running(_) }
+
+// Where a request stands. The numbers are those of runs.
+pub type Standing = answered(Int, Ending) | building(Int) | uncovered
+
+// The exit code that a shell would report.
+pub fn Ending.exit_code(self) -> u8 {
+  claim (result == 0) == (self is :exited(0))
+  claim if self is :exited(code) { result == code }
+
+  match self {
+    :exited(code) => code
+    :killed(signal) => 128 + signal
+  }
+}
+
+// A tie doesn't count, since the clock can't tell which came first.
+fn Run.covers(self, request: Request) -> Bool {
+  @job == request.job
+    and @began.boot == request.arrived.boot
+    and @began.nanos > request.arrived.nanos
+}
+
+// The claims' own wording of `covers`. Keep the two apart, so that one slip can't change both.
+pub spec fn is_fresh(run: Run, request: Request) -> Bool {
+  is_stale = run.began.boot != request.arrived.boot or run.began.nanos <= request.arrived.nanos
+  not is_stale and run.job == request.job
+}
+
+// `is_watched` says whether the build lock is held. If it isn't, nobody is left to record how the
+// running build ends, so that build can't answer anyone.
+pub fn Record.standing(self, request: Request, is_watched: Bool) -> Standing {
+  // Nobody is handed a stale result, or another command's.
+  claim if result is :answered(number, ending) {
+    any run in @runs {
+      is_fresh(run, request) and run.number == number and run.state == :ended(ending)
+    }
+  }
+
+  // Nobody waits on a build that can't answer them.
+  claim if result is :building(number) {
+    is_watched and any run in @runs {
+      is_fresh(run, request) and run.number == number and run.state is :running(_)
+    }
+  }
+
+  // Nobody asks for another build when there's one to share.
+  claim if result is :uncovered {
+    every run in @runs {
+      not is_fresh(run, request)
+        or run.state is :lost
+        or (run.state is :running(_) and not is_watched)
+    }
+  }
+
+  for run in @runs {
+    if not run.covers(request) { continue }
+    match run.state {
+      :ended(ending) => return :answered(run.number, ending)
+      :running(_) => if is_watched { return :building(run.number) }
+      :lost => {}
+    }
+  }
+
+  :uncovered
+}
+
+// The run whose end hasn't been recorded. Its process may or may not be alive.
+pub fn Record.unfinished(self) -> read Run? {
+  run = try @runs.last()
+  if run.state is :running(_) { run } else { none }
+}
+
+pub fn Record.next_number(self) -> Int {
+  if @runs.last() is some(run) { run.number + 1 } else { 1 }
+}
+
+// Adds a run. If the record was full, returns the oldest run, which made room for it.
+pub fn Record.begin(edit self, take run: Run) -> Run? {
+  require @unfinished() is none
+  claim @runs.last() == old run
+
+  dropped: Run? = if @runs.size == max_runs { @runs.remove(0) } else { none }
+  @runs.push(run)
+  dropped
+}
+
+// Ends the unfinished run. With no ending, its result is lost.
+pub fn Record.finish(edit self, ending: Ending?) {
+  require @unfinished() is not none
+  claim @unfinished() is none
+
+  @runs[@runs.size - 1].state = if ending is some(known) { :ended(known) } else { :lost }
+}

@@ -1,0 +1,63 @@
+const site: Job = 1
+const docs: Job = 2
+const process = BuildProcess { pid: 100, start_time: 5 }
+
+fn request_at(nanos: Int, job: Job = site, boot: u64 = 7) -> Request {
+  Request { job, arrived: Instant { boot, nanos } }
+}
+
+fn Record.begin_at(edit self, nanos: Int) -> Run? {
+  began = Instant { boot: 7, nanos }
+  @begin(Run { number: @next_number(), job: site, began, state: :running(process) })
+}
+
+// Run n begins at 100 * n.
+fn record_of(endings: [Ending?]) -> Record {
+  var record = Record {}
+  for at, ending in endings {
+    _ = record.begin_at(100 * (at + 1))
+    record.finish(ending)
+  }
+
+  record
+}
+
+test "a request is answered by the first build that began after it" {
+  record = record_of([:exited(0), :exited(3), :killed(9)])
+  expect record.standing(request_at(99), false) == :answered(1, :exited(0))
+  expect record.standing(request_at(101), false) == :answered(2, :exited(3))
+  expect record.standing(request_at(299), false) == :answered(3, :killed(9))
+  expect record.standing(request_at(301), false) == :uncovered
+  expect Record {}.standing(request_at(0), true) == :uncovered
+}
+
+test "a tie, another job or another boot doesn't count" {
+  record = record_of([:exited(0)])
+  expect record.standing(request_at(100), false) == :uncovered
+  expect record.standing(request_at(1, job: docs), false) == :uncovered
+  expect record.standing(request_at(1, boot: 8), false) == :uncovered
+}
+
+test "a running build counts only while someone is watching it" {
+  var record = Record {}
+  _ = record.begin_at(100)
+  expect record.standing(request_at(99), true) == :building(1)
+  expect record.standing(request_at(99), false) == :uncovered
+  expect record.standing(request_at(101), true) == :uncovered
+}
+
+test "a lost build passes its callers on to the next one" {
+  expect record_of([none]).standing(request_at(1), true) == :uncovered
+  expect record_of([none, :exited(4)]).standing(request_at(1), true) == :answered(2, :exited(4))
+}
+
+test "a full record drops its oldest run" {
+  var record = record_of(List<Ending?>.filled(15, none))
+  expect record.begin_at(1600) is none
+  record.finish(:exited(0))
+  expect record.begin_at(1700)?.number == 1
+  expect record.runs.map(run => run.number) == List.filled_by(16, at => at + 2)
+}
+
+expect Ending.exited(3).exit_code() == 3
+expect Ending.killed(9).exit_code() == 137
