@@ -1,7 +1,11 @@
 // The record of recent runs, and the rule for which run answers a request. Nothing here does I/O.
+import bytes { Bytes }
+import crc
 
-// How many runs the record keeps.
+// How many runs the record keeps. They have to fit in one page, which a kill can't leave half
+// written.
 pub const max_runs = 16
+pub const page_size = 4096
 
 // A reading of the clock that all processes share. Unlike the time of day it never goes back, but
 // it starts again at each boot.
@@ -32,8 +36,12 @@ pub type Record { pub readonly runs: List<Run> = [] }
   claim @runs.size <= max_runs
   claim every at in 0..@runs.size - 1 { @runs[at].state is not :running(_) }
 
+Record is Bytes { is_saved = true }
+
 // Where a request stands. The numbers are those of runs.
 pub type Standing = answered(Int, Ending) | building(Int) | uncovered
+
+pub fn Record.new() -> Record { Record {} }
 
 // The exit code that a shell would report.
 pub fn Ending.exit_code(self) -> u8 {
@@ -123,4 +131,21 @@ pub fn Record.finish(edit self, ending: Ending?) {
   claim @unfinished() is none
 
   @runs[@runs.size - 1].state = if ending is some(known) { :ended(known) } else { :lost }
+}
+
+// A checksum and a size, and then the runs. The size lets a short record overwrite a longer one in
+// a single write.
+pub fn Record.encode(self) -> List<u8> {
+  body = bytes.encode(self)
+  concat([crc.crc32(0, body).le_bytes(), u32(body.size).le_bytes(), body])
+}
+
+// Returns none if the contents are damaged.
+pub fn decode(contents: [u8]) -> Record? {
+  if contents.is_empty() { return Record {} }
+  checksum = try contents.le32(0)
+  size = try contents.le32(4)
+  body = try contents.slice(8, 8 + Int(size))
+  if crc.crc32(0, body) != checksum { return none }
+  bytes.try_decode<Record>(body)
 }

@@ -59,5 +59,37 @@ test "a full record drops its oldest run" {
   expect record.runs.map(run => run.number) == List.filled_by(16, at => at + 2)
 }
 
+test "a record reads back, whatever a longer one left after it" (
+  endings: List<Ending?>,
+  rest: List<u8>,
+) {
+  record = record_of(endings)
+  expect decode(record.encode() + rest) == record
+}
+
+test "a record that's cut short or changed is seen to be damaged" {
+  var contents = record_of([:exited(0), :exited(1)]).encode()
+  at = each(1..contents.size)
+  expect decode(contents[..at]) is none
+  contents[at] ^= 1
+  expect decode(contents) is none
+}
+
+test "the largest record fits in a page" {
+  most = Int.max_value()
+  var record = Record {}
+  for _ in 0..max_runs {
+    if record.unfinished() is not none { record.finish(:killed(127)) }
+    _ = record.begin(Run {
+      number: most,
+      job: job_count - 1,
+      began: Instant { boot: u64.max_value(), nanos: most },
+      state: :running(BuildProcess { pid: most, start_time: most }),
+    })
+  }
+
+  expect record.encode().size <= 4096
+}
+
 expect Ending.exited(3).exit_code() == 3
 expect Ending.killed(9).exit_code() == 137

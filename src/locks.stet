@@ -1,0 +1,90 @@
+// The two locked files, through which all the processes coordinate.
+//
+// - build.lock is held by the runner whose build is going. It contains the record, which only its
+//   holder writes.
+// - next.lock is held by the runner that will build next. Each job locks a byte of its own, so
+//   that each has a follow-up of its own.
+//
+// The kernel frees a lock when its holder dies. No child inherits these files, so neither a build
+// nor its helpers can keep one locked.
+import file_details
+import io
+import system
+import ./record { Job, Record }
+
+pub type Locks { folder: Path, build: io.File, next: io.File }
+
+// Creates the folder and the files if they're missing. Nothing is synced, here or later, since no
+// caller outlives a power cut.
+pub fn Locks.open(folder: Path) -> Locks {
+  io.make_folders(folder, durable: false)
+  Locks {
+    folder,
+    build: io.open_to_write("{folder}/build.lock", durable: false),
+    next: io.open_to_write("{folder}/next.lock", durable: false),
+  }
+}
+
+// These two return false if another process has the lock.
+pub fn Locks.try_take_build(self) -> Bool { try_lock(@build, 0) }
+pub fn Locks.try_take_next(self, job: Job) -> Bool { try_lock(@next, job) }
+
+pub fn Locks.release_next(self, job: Job) {
+  if Disk.lock(@next.handle, job, 1, :unlock) is :failed(reason) { fail @next.error(reason) }
+}
+
+// These two ask whether another process has the lock. They don't take it, even for a moment.
+pub fn Locks.is_build_taken(self) -> Bool { is_locked(@build, 0, 1) }
+pub fn Locks.is_next_taken(self, job: Job) -> Bool { is_locked(@next, job, 1) }
+
+// Needs no lock. Returns none if the record is damaged, as it may be after a power cut.
+pub fn Locks.load(self) -> Record? {
+  var contents = read_page(@build)
+  loop {
+    if record.decode(contents) is some(whole) { return whole }
+
+    // A read that overlapped a write can have some of each version.
+    again = read_page(@build)
+    if again == contents { return none }
+    contents = again
+  }
+}
+
+// Only for the holder of the build lock.
+pub fn Locks.save(self, latest: Record) { @build.write_at(0, latest.encode()) }
+
+// Fails if either file has been removed or replaced, since newcomers would then lock another.
+pub fn Locks.check_in_place(self) {
+  check_named(@build, "{@folder}/build.lock")
+  check_named(@next, "{@folder}/next.lock")
+}
+
+fn check_named(file: io.File, path: Path) {
+  named = file_details.metadata(path, true) else fail file.error(:missing)
+  if not named.is_same_file(file_details.metadata_of(file)) { fail file.error(:changed) }
+}
+
+fn read_page(file: io.File) -> List<u8> {
+  var page = List.filled(record.page_size, u8(0))
+  size = file.read_at(0, edit page)
+  page.truncate(size)
+  page
+}
+
+fn try_lock(file: io.File, at: Job) -> Bool {
+  match Disk.lock(file.handle, at, 1, :exclusive) {
+    :done => true
+    :failed(:busy) => false
+    :failed(reason) => fail file.error(reason)
+  }
+}
+
+fn is_locked(file: io.File, at: Job, count: Int) -> Bool {
+  require 0 < count <= record.job_count
+
+  match Disk.is_locked(file.handle, at, count) {
+    :locked => true
+    :unlocked => false
+    :failed(reason) => fail file.error(reason)
+  }
+}
