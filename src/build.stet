@@ -1,0 +1,87 @@
+// The process of one build.
+//
+// A build has to be in the record before it does any work, or a runner that died in between would
+// leave a build that nobody knows of. So the process starts as a copy of this program, which waits
+// at a gate. Once it's recorded, the runner lets it through and it becomes the user's command, with
+// the same process ID. If the runner dies first, it exits.
+import error
+import exec
+import io
+import net
+import system
+import tasks
+import unix
+import ./record { BuildProcess, Ending, Pid, SignalNumber }
+
+// As with env and timeout, these exit codes aren't the command's own.
+pub const own_failure: u8 = 125
+const cannot_run: u8 = 126
+const not_found: u8 = 127
+
+const go = "go"
+
+// The command's program and then its arguments.
+pub type Words = List<Text> where it.size > 0
+
+pub type Build { child: exec.ChildId, gate: net.ConnId, pub readonly process: BuildProcess }
+
+// Starts a process that waits at the gate, with both of its output streams going to `log`.
+pub fn prepare(command: Words, log: Path) -> Build {
+  child = start_self(["gate", "--"] + command, :pipe, :file(log, :append), :same_as_output)
+  gate = Exec.stream(child, :input) else panic("the input is a pipe")
+  pid = Pid.of(Exec.pid(child)) else panic("a child has an ID until it's waited for")
+  start_time = start_time_of(pid) else fail error.other("the build died as it started")
+  Build { child, gate, process: BuildProcess { pid, start_time } }
+}
+
+pub fn Build.release(self) {
+  // If the process has been killed at the gate, `wait` reports that.
+  @gate.add(go) catch _ {}
+  Net.close(@gate)
+}
+
+// Waits for the command's own process, and not for any helper that it leaves.
+pub fn Build.wait(self) -> Ending {
+  match exec.wait_for_end(@child) {
+    :exited(code) => :exited(u8(code))
+    :killed(signal) => :killed(SignalNumber.of(signal) else panic("signals have seven bits"))
+    :gone | :timed_out => panic("this is the only wait, and nothing cancels it")
+  }
+}
+
+// The other side of the gate. Returns only if the command doesn't start.
+pub fn pass_gate(command: Words) -> u8 {
+  if not is_released() { return own_failure }
+  program = command[0]
+  reason = exec.replace(exec.any_program(program, command[1..]), exec.Start { input: :discard })
+  code = if reason is :missing { not_found } else { cannot_run }
+  io.report(code, "onebuild: can't run {program}: {reason}")
+}
+
+// Waits for the runner's word. The input ends without it if the runner dies.
+pub fn is_released() -> Bool { io.read_stdin() == go.bytes }
+
+// Starts another copy of this program. It outlives this one, and has a session of its own, so that
+// a signal to this one's terminal or process group doesn't reach it.
+pub fn start_self(
+  arguments: [Text],
+  input: exec.Stdio,
+  output: exec.Stdio,
+  errors: exec.Stdio,
+) -> exec.ChildId {
+  options = exec.Start { input, output, error: errors, group: :new_session, argv0: "onebuild" }
+  match exec.start_detached(exec.any_program("/proc/self/exe", arguments), options) {
+    :started(child) => child
+    :not_runnable => fail error.other("can't start another copy of this program")
+    :failed(reason) => fail error.other("can't start another copy of this program: {reason}")
+  }
+}
+
+// Returns none if the process has exited, even if nobody has reaped it.
+fn start_time_of(pid: Pid) -> Int? {
+  match Machine.process(pid) {
+    :ok(info) => info.start_time else fail error.other("process {pid} has no start time")
+    :failed(:missing) => none
+    :failed(reason) => fail error.other("can't look at process {pid}: {reason}")
+  }
+}
