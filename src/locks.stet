@@ -10,9 +10,14 @@
 import file_details
 import io
 import system
-import ./record { Job, Record }
+import ./record { Job, Record, Request, Standing }
 
 pub type Locks { folder: Path, build: io.File, next: io.File }
+
+// What a process can tell without taking a lock.
+pub data View { record: Record, is_watched: Bool }
+
+pub fn View.standing(self, request: Request) -> Standing { @record.standing(request, @is_watched) }
 
 // Creates the folder and the files if they're missing. Nothing is synced, here or later, since no
 // caller outlives a power cut.
@@ -50,8 +55,18 @@ pub fn Locks.load(self) -> Record? {
   }
 }
 
+// A damaged record counts as empty, which can cost a build but never gives a wrong answer.
+pub fn Locks.look(self) -> View {
+  // The lock comes first. A runner records its result before it lets go, so in this order a build
+  // that has just ended isn't mistaken for one whose runner died.
+  is_watched = @is_build_taken()
+  View { record: @load() else Record.new(), is_watched }
+}
+
 // Only for the holder of the build lock.
 pub fn Locks.save(self, latest: Record) { @build.write_at(0, latest.encode()) }
+
+pub fn Locks.log_path(self, number: Int) -> Path { "{@folder}/build-{number}.log" }
 
 // Fails if either file has been removed or replaced, since newcomers would then lock another.
 pub fn Locks.check_in_place(self) {

@@ -1,21 +1,44 @@
 import cli
 import io
+import system
 import ./build { Words }
+import ./launcher
+import ./record { Instant, Job, Request }
+import ./runner
 
 // Folds a burst of rebuild requests into one run and at most one follow-up.
-data Options { action: Action }
+data Options {
+  dir: cli.File?,  // the folder for the locks and logs (default: .onebuild)
+  action: Action,
+}
 
 type Action =
+  | run(program: cli.Setting, arguments: cli.Rest)  // request a build, and exit with its result
+  | runner(program: cli.Setting, arguments: cli.Rest, Ticket)  // (internal) see one build through
   | gate(program: cli.Setting, arguments: cli.Rest)  // (internal) become a build once it's recorded
 
-Options is cli.Cli { action as "COMMAND" }
+// The request that a launcher passes to its runner.
+data Ticket { job: Job, boot: u64, nanos: Int }
+
+Options is cli.Cli { dir as "-d --dir DIR", action as "COMMAND" }
+
+fn Ticket.request(self) -> Request {
+  Request { job: @job, arrived: Instant { boot: @boot, nanos: @nanos } }
+}
 
 fn words(program: cli.Setting, arguments: cli.Rest) -> Words {
   [copy program.text()] + arguments.texts()
 }
 
 fn perform(options: Options) -> u8 {
+  folder: Path = if options.dir is some(dir) { dir.path() } else { ".onebuild" }
   match options.action {
+    :run(program, arguments) =>
+      launcher.request_build(folder, words(program, arguments)).exit_code()
+    :runner(program, arguments, ticket) => {
+      runner.serve(folder, ticket.request(), words(program, arguments))
+      0
+    }
     :gate(program, arguments) => build.pass_gate(words(program, arguments))
   }
 }

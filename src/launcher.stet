@@ -1,0 +1,65 @@
+// A launcher is the process that the caller starts. It watches the record until a build answers its
+// request, and starts a runner whenever none is on the way.
+import error
+import exec
+import net
+import system
+import ./build { Words }
+import ./locks { Locks }
+import ./machine
+import ./record { Ending, Request }
+
+// A launcher looks often at first, so that a quick build is quickly answered.
+const first_interval = 2ms
+const longest_interval = 50ms
+
+// Returns how the build that covered this request ended.
+pub fn request_build(folder: Path, command: Words) -> Ending {
+  request = Request { arrived: machine.now(), job: machine.job_of(command) }
+  locks = Locks.open(folder)
+  var runner: exec.ChildId? = none, interval = first_interval
+  loop {
+    match locks.look().standing(request) {
+      :answered(_, ending) => return ending
+      :building(_) => {}
+      :uncovered => if runner is some(child) {
+        if Exec.has_ended(child) {
+          reap(child)
+          runner = none
+        }
+      } else if not locks.is_next_taken(request.job) {
+        locks.check_in_place()
+        runner = start_runner(folder, request, command)
+      }
+    }
+
+    machine.pause(interval)
+    interval = min(interval + interval / 4, longest_interval)
+  }
+}
+
+// A runner gets none of the caller's streams, which it would keep open if the launcher died.
+fn start_runner(folder: Path, request: Request, command: Words) -> exec.ChildId {
+  arguments: List<Text> = [
+    "--dir={exec.path_argument(folder)}",
+    "runner",
+    "--job={request.job}",
+    "--boot={request.arrived.boot}",
+    "--nanos={request.arrived.nanos}",
+    "--",
+  ]
+
+  build.start_self(arguments + command, :discard, :discard, :pipe)
+}
+
+// A runner that was killed can be replaced. One that failed, as on a full disk, would only fail
+// again, so that fails here with its message.
+fn reap(runner: exec.ChildId) {
+  errors = Exec.stream(runner, :error) else panic("the error stream is a pipe")
+  var message = List<u8>()
+  while Net.read(errors, edit message, 4096) is :ok(_) {}
+  Net.close(errors)
+  if exec.wait_for_end(runner) is :exited(code) and code != 0 {
+    fail error.other(system.unquoted_line(message.utf8_lossy().trim().trim_prefix("onebuild: ")))
+  }
+}

@@ -1,0 +1,26 @@
+// What all the processes on this machine can agree on: the time, and which job a command is.
+import file_details
+import io
+import tasks
+import unix
+import xxh
+import ./build { Words }
+import ./record { Instant, Job }
+
+pub fn now() -> Instant {
+  nanos = Process.read_clock(:since_boot)
+  Instant { boot: xxh.xxh64(io.read("/proc/sys/kernel/random/boot_id")), nanos }
+}
+
+pub fn pause(time: Duration) {
+  if tasks.sleep(time) is not :woke { fail NoAnswer {} }
+}
+
+// The working folder counts by its identity, however the caller reached it.
+pub fn job_of(command: Words) -> Job {
+  here = file_details.metadata(".", true) else fail io.error(".", :missing)
+
+  // No argument can contain a zero byte, so different commands can't be joined into the same text.
+  description = (["{here.device} {here.inode}"] + command).join("\0")
+  Int(xxh.xxh64(description) % u64(record.job_count))
+}

@@ -1,0 +1,24 @@
+#!/bin/sh
+# Runs real commands through the built program.
+set -eu
+. "$(dirname "$0")/checks.sh"
+
+expect_exit 0 "$PROGRAM" run true
+expect_exit 7 "$PROGRAM" run sh -c 'exit 7'
+expect_exit 143 "$PROGRAM" run sh -c 'kill 0'
+expect_exit 127 "$PROGRAM" run no-such-program
+
+# Arguments and variables arrive as they were given, and the input is empty.
+echo typed > input
+WORD=hello expect_exit 0 "$PROGRAM" --dir 'odd dir' run \
+  sh -c 'printf "[%s]" "$WORD" "$(cat)" "$@" > seen' sh --dir '' -- 'a b' "$(printf '\377')" < input
+expect_file seen "$(printf '[hello][][--dir][][--][a b][\377]')"
+
+# A runner's failure reaches its caller.
+mkdir -p broken/build-1.log/inside
+expect_exit 125 "$PROGRAM" --dir broken run true
+[ -s err ] || fail "no reason was given"
+
+# A build that removes the folder is still answered, and only runs once.
+expect_exit 0 "$PROGRAM" run sh -c 'echo built >> count; rm -r .onebuild'
+expect_file count built
