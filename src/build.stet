@@ -27,11 +27,21 @@ pub type Build { child: exec.ChildId, gate: net.ConnId, pub readonly process: Bu
 
 // Starts a process that waits at the gate, with both of its output streams going to `log`.
 pub fn prepare(command: Words, log: Path) -> Build {
-  child = start_self(["gate", "--"] + command, :pipe, :file(log, :append), :same_as_output)
-  gate = Exec.stream(child, :input) else panic("the input is a pipe")
-  pid = Pid.of(Exec.pid(child)) else panic("a child has an ID until it's waited for")
-  start_time = start_time_of(pid) else fail error.other("the build died as it started")
-  Build { child, gate, process: BuildProcess { pid, start_time } }
+  arguments: List<Text> = ["gate", "--"] + command
+  loop {
+    child = start_self(arguments, :pipe, :file(log, :append), :same_as_output)
+    gate = Exec.stream(child, :input) else panic("the input is a pipe")
+    pid = Pid.of(Exec.pid(child)) else panic("a child has an ID until it's waited for")
+    if start_time_of(pid) is some(start_time) {
+      return Build { child, gate, process: BuildProcess { pid, start_time } }
+    }
+
+    // It's gone already. If it was killed, another can take its place, since it did no work.
+    Net.close(gate)
+    if exec.wait_for_end(child) is not :killed(_) {
+      fail error.other("the build's process exited before it could be recorded")
+    }
+  }
 }
 
 pub fn Build.release(self) {
@@ -75,6 +85,11 @@ pub fn start_self(
     :not_runnable => fail error.other("can't start another copy of this program")
     :failed(reason) => fail error.other("can't start another copy of this program: {reason}")
   }
+}
+
+// Only for a process from this boot, since one from an earlier boot can have the same numbers.
+pub fn is_running(process: BuildProcess) -> Bool {
+  start_time_of(process.pid) == process.start_time
 }
 
 // Returns none if the process has exited, even if nobody has reaped it.

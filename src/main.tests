@@ -1,24 +1,29 @@
 // These tests run real launchers and runners on a simulated machine. Only the command is pretend.
 import tasks
-import server/scenarios { HostProcess, run_command, start_command, wait }
+import unix
+import server/scenarios {
+  HostProcess, current_failure, main_host, run_command, start_command, wait, write_file,
+}
+import ./locks
 
 const build_time = 1s
 
 // The user's sources, and what the builds have done with them.
 shared port Site = Project { save, begin, end, builds, has_overlapped }
 
-type Project { version: u8 = 0, built: List<u8> = [], running: Int = 0, overlapped: Bool = false }
+type Project { version: u8 = 0, built: List<u8> = [], overlapped: Bool = false }
 
 fn Project.save(edit self) { @version += 1 }
 
-fn Project.begin(edit self) -> u8 {
-  if @running > 0 { @overlapped = true }
-  @running += 1
+// Returns how many builds have begun, and the version that this one builds.
+fn Project.begin(edit self) -> (Int, u8) {
   @built.push(@version)
-  @version
+  (@built.size, @version)
 }
 
-fn Project.end(edit self) { @running -= 1 }
+fn Project.end(edit self, count_at_start: Int) {
+  if @built.size != count_at_start { @overlapped = true }
+}
 
 // The version that each build began with.
 fn Project.builds(self) -> List<u8> { @built }
@@ -30,11 +35,14 @@ with Site = Project {}
 // It exits with the version that it built, which tells a test whose result a caller got.
 fn child_main() -> u8 {
   if Env.args()[0] != "gate" { return main() }
-  is_released = build.is_released() catch _ { false }
+
+  // Linux ends a child's input when its parent is killed. The simulation leaves it open, so a time
+  // limit stands in for that. test/gate.sh has the real thing.
+  is_released = tasks.limit_waits(20s, () => build.is_released() catch _ { false })
   if not is_released { return build.own_failure }
-  version = Site.begin()
+  (count, version) = Site.begin()
   _ = tasks.sleep(build_time)
-  Site.end()
+  Site.end(count)
   version
 }
 
@@ -42,6 +50,7 @@ fn with_machine(scene: fn()) {
   files: [(Str, [u8])] = [("/proc/sys/kernel/random/boot_id", "first boot")]
   scenarios.run(main, autostart: false, files: files, other_programs: _ => child_main(), () => {
     scene()
+    wait(2 * build_time)
     expect not Site.has_overlapped()
   })
 }
@@ -100,6 +109,91 @@ test "a killed launcher's build goes on, and a killed waiter's save is still bui
     expect Site.builds() == [1, 2]
     expect result_of(save()) == 3
   })
+}
+
+// The simulation numbers processes in the order that they start. The first launcher is 0.
+const first_runner = 1
+const first_build = 2
+const second_runner = 4
+
+fn kill_process(number: Int) {
+  expect main_host().run_function(() => ProcessControl.signal(unix.first_child_pid + number, :kill))
+    is :done
+}
+
+test "a build that outlives its runner is waited for, and its caller gets another" with scenarios {
+  with_machine(() => {
+    first = save()
+    kill_process(first_runner)
+    second = save()
+    expect result_of(first) == 2 and result_of(second) == 2
+    expect Site.builds() == [1, 2]
+  })
+}
+
+test "a runner that's killed in the queue is replaced" with scenarios {
+  with_machine(() => {
+    callers = [save(), save(), save()]
+    kill_process(second_runner)
+    expect callers.map(caller => result_of(caller)) == [1, 3, 3]
+    expect Site.builds() == [1, 3]
+  })
+}
+
+test "a process from another boot, or with a reused ID, isn't waited for" with scenarios {
+  with_machine(() => {
+    first = save()
+    first.signal(:kill)
+    kill_process(first_runner)
+    main_host().run_function(() => {
+      files = locks.Locks.open(".onebuild")
+      var forged = record.Record.new()
+      var run = copy (files.look().record.unfinished() else panic("a build is going"))
+      :running(process) = run.state else panic("it's unfinished")
+      if each(true, false) {
+        run.began.boot ^= 1
+      } else {
+        run.state = :running(record.BuildProcess { ..process, start_time: process.start_time + 1 })
+      }
+
+      _ = forged.begin(run)
+      files.save(forged)
+    })
+
+    // The first build now stands for an unrelated process.
+    _ = save()
+    expect Site.builds() == [1, 2]
+    kill_process(first_build)
+  })
+}
+
+test "a damaged record is replaced" with scenarios {
+  with_machine(() => {
+    expect result_of(save()) == 1
+    write_file(".onebuild/build.lock", "what a power cut left")
+    expect result_of(save()) == 2 and result_of(save()) == 3
+  })
+}
+
+test "whichever process dies, builds don't overlap and no result is stale" with scenarios {
+  with_machine(() => {
+    simulate(only: [:process_crash], () => {
+      for at, caller in [save(), save(), save()] {
+        code = result_of(caller) else panic("a caller is stuck")
+
+        // 137 is for a launcher that was killed, or whose build was.
+        expect at + 1 <= code <= 3 or (code == 137 and current_failure() is not none)
+      }
+    })
+
+    expect result_of(save()) == 4
+  })
+}
+
+test "a build's process that's killed before it's recorded is replaced" with scenarios {
+  with_machine(() => simulate(only: [:process_crash], replay: "crash(Stdin.read, 1)", () => {
+    expect result_of(save()) == 1
+  }))
 }
 
 test "a command is needed" with scenarios {

@@ -20,7 +20,12 @@ pub fn serve(folder: Path, request: Request, command: Words) {
   while not locks.try_take_build() { machine.pause(poll_interval) }
   locks.check_in_place()
   var record = locks.load() else Record.new()
-  if record.unfinished() is not none { record.finish(none) }
+
+  // The lock was free, so an unfinished run is one whose runner died. Its build may still be going.
+  if record.unfinished() is some(orphan) {
+    while is_still_going(orphan) { machine.pause(poll_interval) }
+    record.finish(none)
+  }
 
   number = record.next_number()
   child = build.prepare(command, locks.log_path(number))
@@ -39,4 +44,10 @@ pub fn serve(folder: Path, request: Request, command: Words) {
   child.release()
   record.finish(child.wait())
   locks.save(record)
+}
+
+fn is_still_going(run: Run) -> Bool {
+  run.state is :running(process)
+    and run.began.boot == machine.now().boot
+    and build.is_running(process)
 }

@@ -17,3 +17,14 @@ expect_exit() {
 expect_file() {
   [ "$(cat "$1")" = "$2" ] || fail "expected '$2' in $1, but got '$(cat "$1")'"
 }
+
+# Waits up to 30 seconds for a command to succeed.
+await() {
+  for _ in $(seq 1500); do
+    if "$@"; then return; fi
+    sleep 0.02
+  done
+  fail "gave up waiting for: $*"
+}
+
+has_child() { grep -qs "^PPid:.$1\$" /proc/[0-9]*/status; }

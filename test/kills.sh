@@ -1,0 +1,55 @@
+#!/bin/sh
+# Kills and suspends real processes at chosen moments.
+set -eu
+. "$(dirname "$0")/checks.sh"
+
+# Each build notes its runner, and goes on until the file hold is gone, for a minute at most.
+cat > build <<'END'
+echo $PPID > runner
+echo begin >> journal
+for _ in $(seq 3000); do [ -e hold ] || break; sleep 0.02; done
+echo end >> journal
+END
+
+start_case() {
+  rm -f journal runner
+  touch hold
+}
+
+expect_builds() { expect_file journal "$(for _ in $(seq "$1"); do printf 'begin\nend\n'; done)"; }
+
+# A build outlives both its launcher and its runner.
+start_case
+"$PROGRAM" run sh build &
+first=$!
+await test -s journal
+kill -9 $first "$(cat runner)"
+"$PROGRAM" run sh build &
+second=$!
+sleep 0.5
+expect_file journal begin
+rm hold
+wait $second
+expect_builds 2
+
+# A suspended waiter holds nobody up, and finds its result when it's resumed.
+start_case
+"$PROGRAM" run sh build &
+await test -s journal
+"$PROGRAM" run sh build &
+suspended=$!
+await has_child $suspended
+kill -STOP $suspended
+rm hold
+code=0
+timeout 30 "$PROGRAM" run sh build || code=$?
+before=$(cat journal)
+kill -CONT $suspended
+[ $code = 0 ] || fail "a suspended waiter held up a request"
+wait $suspended
+expect_file journal "$before"
+
+# A helper runs on, and holds up neither the next request nor a reader of the caller's output.
+timeout 30 sh -c '"$PROGRAM" run sh -c "sleep 60 & echo \$! > helper" 2>&1 | cat'
+expect_exit 0 timeout 30 "$PROGRAM" run true
+kill "$(cat helper)" || fail "the helper should have been left alone"
