@@ -5,6 +5,7 @@ import exec
 import net
 import system
 import ./build { Words }
+import ./display { Display }
 import ./locks { Locks }
 import ./machine
 import ./record { Ending, Request }
@@ -17,19 +18,29 @@ const longest_interval = 50ms
 pub fn request_build(folder: Path, command: Words) -> Ending {
   request = Request { arrived: machine.now(), job: machine.job_of(command) }
   locks = Locks.open(folder)
-  var runner: exec.ChildId? = none, interval = first_interval
+  var display = Display.new(), runner: exec.ChildId? = none, interval = first_interval
   loop {
-    match locks.look().standing(request) {
-      :answered(_, ending) => return ending
-      :building(_) => {}
-      :uncovered => if runner is some(child) {
-        if Exec.has_ended(child) {
-          reap(child)
-          runner = none
+    view = locks.look()
+    match view.standing(request) {
+      :answered(number, ending) => {
+        display.finish(locks, number, ending)
+        return ending
+      }
+      :building(number) => display.follow(locks, number)
+      :uncovered => {
+        if view.is_watched and view.record.unfinished() is some(run) {
+          display.wait_behind(run.number)
         }
-      } else if not locks.is_next_taken(request.job) {
-        locks.check_in_place()
-        runner = start_runner(folder, request, command)
+
+        if runner is some(child) {
+          if Exec.has_ended(child) {
+            reap(child)
+            runner = none
+          }
+        } else if not locks.is_next_taken(request.job) {
+          locks.check_in_place()
+          runner = start_runner(folder, request, command)
+        }
       }
     }
 

@@ -68,6 +68,16 @@ pub fn Locks.save(self, latest: Record) { @build.write_at(0, latest.encode()) }
 
 pub fn Locks.log_path(self, number: Int) -> Path { "{@folder}/build-{number}.log" }
 
+// Makes a new file, since a helper from before the record was last reset may still write to the
+// old.
+pub fn Locks.create_log(self, number: Int) -> Path {
+  @remove_log(number)
+  _ = io.create_new(@log_path(number), none)
+  @log_path(number)
+}
+
+pub fn Locks.remove_log(self, number: Int) { io.remove(@log_path(number), durable: false) }
+
 // Fails if either file has been removed or replaced, since newcomers would then lock another.
 pub fn Locks.check_in_place(self) {
   check_named(@build, "{@folder}/build.lock")

@@ -1,8 +1,9 @@
 // These tests run real launchers and runners on a simulated machine. Only the command is pretend.
+import io
 import tasks
 import unix
 import server/scenarios {
-  HostProcess, current_failure, main_host, run_command, start_command, wait, write_file,
+  HostProcess, current_failure, main_host, read_file, run_command, start_command, wait, write_file,
 }
 import ./locks
 
@@ -41,9 +42,15 @@ fn child_main() -> u8 {
   is_released = tasks.limit_waits(20s, () => build.is_released() catch _ { false })
   if not is_released { return build.own_failure }
   (count, version) = Site.begin()
+  print("building version {version}\n")
   _ = tasks.sleep(build_time)
+  print("done\n")
   Site.end(count)
   version
+}
+
+fn print(text: Str) {
+  io.write_stdout(text) catch e { panic("the log takes output") }
 }
 
 fn with_machine(scene: fn()) {
@@ -80,6 +87,40 @@ test "twelve saves make one build and one follow-up" with scenarios {
     for caller in callers[1..] { expect result_of(caller) == 12 }
     wait(5s)
     expect Site.builds() == [1, 12]
+  })
+}
+
+test "each caller sees its own build's output as it comes" with scenarios {
+  with_machine(() => {
+    callers = [save(), save(), save()]
+    expect callers.map(caller => caller.stdout()) == ["building version 1\n", "", ""]
+    wait(3 * build_time)
+    expect callers[0].stdout() == "building version 1\ndone\n"
+    for caller in callers[1..] {
+      expect caller.stdout() == "building version 3\ndone\n"
+      expect caller.stderr().lines() == [
+        "onebuild: waiting for build 1 to end",
+        "onebuild: build 2 covers this request",
+        "onebuild: build 2 failed with exit code 3",
+      ]
+    }
+  })
+}
+
+test "a caller whose output is closed still gets its result" with scenarios {
+  with_machine(() => {
+    caller = save()
+    caller.close_output()
+    expect result_of(caller) == 1
+  })
+}
+
+test "only the runs in the record keep their logs" with scenarios {
+  with_machine(() => {
+    for _ in 0..18 { _ = result_of(save()) }
+    for number in 1..=18 {
+      expect (read_file(".onebuild/build-{number}.log") is not none) == (number > 2)
+    }
   })
 }
 
@@ -127,6 +168,7 @@ test "a build that outlives its runner is waited for, and its caller gets anothe
     kill_process(first_runner)
     second = save()
     expect result_of(first) == 2 and result_of(second) == 2
+    expect first.stderr().contains("the result of build 1 was lost")
     expect Site.builds() == [1, 2]
   })
 }

@@ -36,6 +36,7 @@ pub type Record { pub readonly runs: List<Run> = [] }
   claim @runs.size <= max_runs
   claim every at in 0..@runs.size - 1 { @runs[at].state is not :running(_) }
 
+Ending is Bytes
 Record is Bytes { is_saved = true }
 
 // Where a request stands. The numbers are those of runs.
@@ -51,6 +52,16 @@ pub fn Ending.exit_code(self) -> u8 {
   match self {
     :exited(code) => code
     :killed(signal) => 128 + signal
+  }
+}
+
+pub Ending is Shown {
+  fn text(self) -> LogLine {
+    match self {
+      :exited(0) => "succeeded"
+      :exited(code) => "failed with exit code {code}"
+      :killed(signal) => "was killed by signal {signal}"
+    }
   }
 }
 

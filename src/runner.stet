@@ -28,14 +28,15 @@ pub fn serve(folder: Path, request: Request, command: Words) {
   }
 
   number = record.next_number()
-  child = build.prepare(command, locks.log_path(number))
-  _ = record.begin(Run {
+  child = build.prepare(command, locks.create_log(number))
+  dropped = record.begin(Run {
     number,
     job: request.job,
     began: machine.now(),
     state: :running(child.process),
   })
 
+  if dropped is some(oldest) { locks.remove_log(oldest.number) }
   locks.save(record)
 
   // The handoff. Whoever takes the next lock from now on finds this build in the record, and so

@@ -14,6 +14,15 @@ WORD=hello expect_exit 0 "$PROGRAM" --dir 'odd dir' run \
   sh -c 'printf "[%s]" "$WORD" "$(cat)" "$@" > seen' sh --dir '' -- 'a b' "$(printf '\377')" < input
 expect_file seen "$(printf '[hello][][--dir][][--][a b][\377]')"
 
+# Both streams reach the caller, in order, however much there is.
+expect_exit 0 "$PROGRAM" run sh -c 'echo one; echo two >&2; echo three'
+expect_file out "$(printf 'one\ntwo\nthree')"
+[ "$("$PROGRAM" run seq 5000000 2> err | cksum)" = "$(seq 5000000 | cksum)" ] || fail "output was lost"
+
+# Output that can't be written doesn't change the result.
+"$PROGRAM" run echo hello > /dev/full 2> err
+grep -q "can't show" err
+
 # A runner's failure reaches its caller.
 mkdir -p broken/build-1.log/inside
 expect_exit 125 "$PROGRAM" --dir broken run true

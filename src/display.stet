@@ -1,0 +1,64 @@
+// What a caller sees: the output of the build that covers its request on standard output, and a few
+// lines about the wait on standard error. Trouble with the output never changes the result.
+import io
+import system
+import ./locks { Locks }
+import ./record { Ending }
+
+const chunk_size = 1 << 16
+
+pub type Display {
+  has_mentioned_wait: Bool = false,
+  followed: Int? = none,  // the build whose output is being shown
+  log: io.File? = none,   // none if that build's output can't be shown
+  copied: Size = 0,
+}
+
+pub fn Display.new() -> Display { Display {} }
+
+// Says once that the request has to wait for a build that doesn't cover it.
+pub fn Display.wait_behind(edit self, number: Int) {
+  if @has_mentioned_wait or @followed is not none { return }
+  @has_mentioned_wait = true
+  Log.line("onebuild: waiting for build {number} to end")
+}
+
+// Shows whatever this build has printed since the last call.
+pub fn Display.follow(edit self, locks: Locks, number: Int) {
+  if @followed != number { @switch_to(locks, number) }
+  @copy_new_output() catch e { @give_up_output(e) }
+}
+
+pub fn Display.finish(edit self, locks: Locks, number: Int, ending: Ending) {
+  @follow(locks, number)
+  Log.line("onebuild: build {number} {ending}")
+}
+
+fn Display.switch_to(edit self, locks: Locks, number: Int) {
+  if @followed is some(earlier) { Log.line("onebuild: the result of build {earlier} was lost") }
+  Log.line("onebuild: build {number} covers this request")
+  (@followed, @copied) = (number, 0)
+  @log = io.open(locks.log_path(number)) catch e {
+    @give_up_output(e)
+    return
+  }
+}
+
+// Stops at the size that the log has now, so a helper that keeps printing can't keep a caller here.
+fn Display.copy_new_output(edit self) {
+  log = @log else return
+  size = log.size()
+
+  // A build empties its log if it opens it afresh, as `> /dev/stderr` does.
+  if size < @copied { @copied = 0 }
+  while @copied < size {
+    chunk = log.read_exact(@copied, min(size - @copied, chunk_size)) else return
+    io.write_stdout(chunk)
+    @copied += chunk.size
+  }
+}
+
+fn Display.give_up_output(edit self, cause: io.Error) {
+  @log = none
+  if cause.reason is not :closed { Log.line("onebuild: can't show the build's output: {cause}") }
+}
