@@ -52,9 +52,16 @@ pub fn Build.release(self) {
 
 // Waits for the command's own process, and not for any helper that it leaves.
 pub fn Build.wait(self) -> Ending {
+  // Until the process is reaped, its ID can't be given to another, so it's safe to signal.
+  Exec.defer_reaping(@child, true)
   match exec.wait_for_end(@child) {
     :exited(code) => :exited(u8(code))
-    :killed(signal) => :killed(SignalNumber.of(signal) else panic("signals have seven bits"))
+    :killed(signal) => {
+      // It had no chance to stop its workers, which would write over the next build. This can only
+      // fail if none is left that this user may kill, and the result stands either way.
+      _ = Exec.signal(@child, :kill, true)
+      :killed(SignalNumber.of(signal) else panic("signals have seven bits"))
+    }
     :gone | :timed_out => panic("this is the only wait, and nothing cancels it")
   }
 }

@@ -49,6 +49,17 @@ kill -CONT $suspended
 wait $suspended
 expect_file journal "$before"
 
+# A build that's killed takes its workers with it.
+start_case
+"$PROGRAM" run sh -c 'echo $$ > leader; sh build & wait' &
+caller=$!
+await test -s journal
+kill -9 "$(cat leader)"
+expect_exit 137 wait $caller
+rm hold
+sleep 0.5
+expect_file journal begin
+
 # A helper runs on, and holds up neither the next request nor a reader of the caller's output.
 timeout 30 sh -c '"$PROGRAM" run sh -c "sleep 60 & echo \$! > helper" 2>&1 | cat'
 expect_exit 0 timeout 30 "$PROGRAM" run true
