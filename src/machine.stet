@@ -1,11 +1,12 @@
-// What all the processes on this machine can agree on: the time, and which job a command is.
+// What all the processes on this machine can agree on: the time, which job a command is, and
+// whether a build is alive.
 import file_details
 import io
 import tasks
 import unix
 import xxh
 import ./build { Words }
-import ./record { Instant, Job }
+import ./record { Instant, Job, Run }
 
 pub fn now() -> Instant {
   nanos = Process.read_clock(:since_boot)
@@ -23,4 +24,9 @@ pub fn job_of(command: Words) -> Job {
   // No argument can contain a zero byte, so different commands can't be joined into the same text.
   description = (["{here.device} {here.inode}"] + command).join("\0")
   Int(xxh.xxh64(description) % u64(record.job_count))
+}
+
+// Whether the process of an unfinished run is alive.
+pub fn is_still_going(run: Run) -> Bool {
+  run.state is :running(process) and run.began.boot == now().boot and build.is_running(process)
 }

@@ -5,6 +5,7 @@ import ./build { Words }
 import ./launcher
 import ./record { Instant, Job, Request }
 import ./runner
+import ./status
 
 // Folds a burst of rebuild requests into one run and at most one follow-up.
 data Options {
@@ -14,6 +15,7 @@ data Options {
 
 type Action =
   | run(program: cli.Setting, arguments: cli.Rest)  // request a build, and exit with its result
+  | status  // list the recent builds
   | runner(program: cli.Setting, arguments: cli.Rest, Ticket)  // (internal) see one build through
   | gate(program: cli.Setting, arguments: cli.Rest)  // (internal) become a build once it's recorded
 
@@ -35,6 +37,10 @@ fn perform(options: Options) -> u8 {
   match options.action {
     :run(program, arguments) =>
       launcher.request_build(folder, words(program, arguments)).exit_code()
+    :status => {
+      io.write_stdout(status.report(folder))
+      0
+    }
     :runner(program, arguments, ticket) => {
       runner.serve(folder, ticket.request(), words(program, arguments))
       0

@@ -238,6 +238,48 @@ test "a build's process that's killed before it's recorded is replaced" with sce
   }))
 }
 
+// The lines that status prints, without their times.
+fn status_lines() -> List<Text> {
+  run_command("status").stdout
+    .lines()
+    .map(line => line.words().filter(word => not word.ends_with("Z")).join(" "))
+}
+
+test "status creates nothing" with scenarios {
+  with_machine(() => {
+    expect status_lines() == ["no builds yet"]
+    expect read_file(".onebuild/build.lock") is none
+  })
+}
+
+test "status lists the recent builds and the follow-up" with scenarios {
+  with_machine(() => {
+    _ = save()
+    second = save("run make docs")
+    expect status_lines() == [
+      "build 1 is running as process {unix.first_child_pid + first_build}: make",
+      "a follow-up is waiting",
+    ]
+
+    _ = result_of(second)
+    expect status_lines()
+      == ["build 1 failed with exit code 1: make", "build 2 failed with exit code 2: make docs"]
+
+    write_file(".onebuild/build.lock", "what a power cut left")
+    expect status_lines() == ["the record is damaged, and the next build will replace it"]
+  })
+}
+
+test "status tells a build that has outlived its runner from one that's gone" with scenarios {
+  with_machine(() => {
+    save().signal(:kill)
+    kill_process(first_runner)
+    expect status_lines()[0].contains("is running")
+    wait(build_time)
+    expect status_lines() == ["build 1 lost its result: make"]
+  })
+}
+
 test "a command is needed" with scenarios {
   with_machine(() => {
     expect run_command("run").exit_code == 2

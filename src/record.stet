@@ -29,7 +29,19 @@ pub type State =
   | ended(Ending)
   | lost  // The build is over, but nobody saw how it ended.
 
-pub data Run { number: Int, job: Job, began: Instant, state: State }
+pub data Run {
+  number: Int,
+  job: Job,
+  began: Instant,
+  state: State,
+  // These two are only for people to read.
+  began_at: Moment = Moment.epoch(),
+  label: Label = "",
+}
+
+// The start of a command line.
+pub type Label = Text where it.size <= max_label_bytes
+pub const max_label_bytes = 80
 
 // The runs, oldest first.
 pub type Record { pub readonly runs: List<Run> = [] }

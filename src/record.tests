@@ -85,6 +85,8 @@ test "the largest record fits in a page" {
       job: job_count - 1,
       began: Instant { boot: u64.max_value(), nanos: most },
       state: :running(BuildProcess { pid: most, start_time: most }),
+      began_at: Moment.from_seconds(576_460_752_303),
+      label: "x".repeat(max_label_bytes),
     })
   }
 

@@ -4,7 +4,7 @@ import system
 import ./build { Words }
 import ./locks { Locks }
 import ./machine
-import ./record { Record, Request, Run }
+import ./record { Label, Record, Request, Run, max_label_bytes }
 
 const poll_interval = 5ms
 
@@ -23,7 +23,7 @@ pub fn serve(folder: Path, request: Request, command: Words) {
 
   // The lock was free, so an unfinished run is one whose runner died. Its build may still be going.
   if record.unfinished() is some(orphan) {
-    while is_still_going(orphan) { machine.pause(poll_interval) }
+    while machine.is_still_going(orphan) { machine.pause(poll_interval) }
     record.finish(none)
   }
 
@@ -33,6 +33,8 @@ pub fn serve(folder: Path, request: Request, command: Words) {
     number,
     job: request.job,
     began: machine.now(),
+    began_at: Clock.now(),
+    label: label_of(command),
     state: :running(child.process),
   })
 
@@ -47,8 +49,4 @@ pub fn serve(folder: Path, request: Request, command: Words) {
   locks.save(record)
 }
 
-fn is_still_going(run: Run) -> Bool {
-  run.state is :running(process)
-    and run.began.boot == machine.now().boot
-    and build.is_running(process)
-}
+fn label_of(command: Words) -> Label { command.join(" ").first_bytes(max_label_bytes) }
