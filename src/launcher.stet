@@ -1,5 +1,5 @@
-// A launcher is the process that the caller starts. It watches the record until a build answers its
-// request, and starts a runner whenever none is on the way.
+// A launcher is the process that the caller starts. It hands its request to a runner, and watches
+// the record until a build answers it. If the runner dies, it starts another.
 import error
 import exec
 import net
@@ -28,18 +28,19 @@ pub fn request_build(folder: Path, command: Words) -> Ending {
       }
       :building(number) => display.follow(locks, number)
       :uncovered => {
-        if view.is_watched and view.record.unfinished() is some(run) {
-          display.wait_behind(run.number)
-        }
-
         if runner is some(child) {
           if Exec.has_ended(child) {
             reap(child)
             runner = none
           }
-        } else if not locks.is_next_taken(request.job) {
+        } else {
           locks.check_in_place()
           runner = start_runner(folder, request, command)
+        }
+
+        // This comes last, so a launcher that has said anything can be killed at no loss.
+        if view.is_watched and view.record.unfinished() is some(run) {
+          display.wait_behind(run.number)
         }
       }
     }

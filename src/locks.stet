@@ -38,10 +38,9 @@ pub fn Locks.release_next(self, job: Job) {
   if Disk.lock(@next.handle, job, 1, :unlock) is :failed(reason) { fail @next.error(reason) }
 }
 
-// These three ask whether another process has the lock. They don't take it, even for a moment.
-pub fn Locks.is_build_taken(self) -> Bool { is_locked(@build, 0, 1) }
-pub fn Locks.is_next_taken(self, job: Job) -> Bool { is_locked(@next, job, 1) }
-pub fn Locks.is_any_next_taken(self) -> Bool { is_locked(@next, 0, record.job_count) }
+// These two ask whether another process has the lock. They don't take it, even for a moment.
+pub fn Locks.is_build_taken(self) -> Bool { is_locked(@build) }
+pub fn Locks.is_any_next_taken(self) -> Bool { is_locked(@next) }
 
 // Needs no lock. Returns none if the record is damaged, as it may be after a power cut.
 pub fn Locks.load(self) -> Record? {
@@ -105,10 +104,8 @@ fn try_lock(file: io.File, at: Job) -> Bool {
   }
 }
 
-fn is_locked(file: io.File, at: Job, count: Int) -> Bool {
-  require 0 < count <= record.job_count
-
-  match Disk.is_locked(file.handle, at, count) {
+fn is_locked(file: io.File) -> Bool {
+  match Disk.is_locked(file.handle, 0, record.job_count) {
     :locked => true
     :unlocked => false
     :failed(reason) => fail file.error(reason)

@@ -17,9 +17,10 @@ test "each job has a next lock of its own" {
   first = Locks.open("state")
   second = Locks.open("state")
   last_job = record.job_count - 1
+  expect not second.is_any_next_taken()
   expect first.try_take_next(0)
-  expect second.is_next_taken(0) and not second.try_take_next(0)
-  expect not second.is_next_taken(last_job) and second.try_take_next(last_job)
+  expect second.is_any_next_taken() and not second.try_take_next(0)
+  expect second.try_take_next(last_job) and first.is_any_next_taken()
   expect not second.is_build_taken()
   first.release_next(0)
   expect second.try_take_next(0)

@@ -15,8 +15,9 @@ data Options {
 
 type Action =
   | run(program: cli.Setting, arguments: cli.Rest)  // request a build, and exit with its result
-  | status  // list the recent builds
-  | runner(program: cli.Setting, arguments: cli.Rest, Ticket)  // (internal) see one build through
+  | status                                          // list the recent builds
+  // (internal) see that a request gets a build
+  | runner(program: cli.Setting, arguments: cli.Rest, Ticket)
   | gate(program: cli.Setting, arguments: cli.Rest)  // (internal) become a build once it's recorded
 
 // The request that a launcher passes to its runner.

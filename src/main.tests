@@ -182,6 +182,15 @@ test "a runner that's killed in the queue is replaced" with scenarios {
   })
 }
 
+test "a killed waiter's save is built even if the runner ahead of it dies" with scenarios {
+  with_machine(() => {
+    for _ in 0..3 { save().signal(:kill) }
+    kill_process(second_runner)
+    wait(5s)
+    expect Site.builds() == [1, 3]
+  })
+}
+
 test "a process from another boot, or with a reused ID, isn't waited for" with scenarios {
   with_machine(() => {
     first = save()

@@ -1,22 +1,32 @@
-// A runner is a background process that sees one build through, and exits. Only runners hold
-// locks, so a launcher that's killed or suspended can't hold anyone up.
+// A runner is a background process that sees to it that one request gets a build, and then exits.
+// Only runners hold locks, so a launcher that's killed or suspended can't hold anyone up.
 import system
 import ./build { Words }
 import ./locks { Locks }
 import ./machine
-import ./record { Label, Record, Request, Run, max_label_bytes }
+import ./record { Job, Label, Record, Request, Run, max_label_bytes }
 
+// Only one runner for each job is next, so it can look more often than those that stand by.
 const poll_interval = 5ms
+const standby_interval = 25ms
 
-// Does nothing if another runner has the request in hand.
+// Returns once another runner has begun a build that covers the request, or this one has run it.
 pub fn serve(folder: Path, request: Request, command: Words) {
   locks = Locks.open(folder)
-  if not locks.try_take_next(request.job) { return }
+  loop {
+    // The lock comes before the look. Only its holder begins a build for this job, so a request
+    // that's uncovered now stays so until this runner acts.
+    is_next = locks.try_take_next(request.job)
+    if locks.look().standing(request) is not :uncovered { return }
+    if is_next { break }
+    machine.pause(standby_interval)
+  }
 
-  // The last holder may have begun a build for this request since the launcher looked. If not,
-  // nobody else can, since only the holder of the next lock begins one.
-  if locks.look().standing(request) is not :uncovered { return }
+  run_next(locks, request.job, command)
+}
 
+// For the holder of the next lock.
+fn run_next(locks: Locks, job: Job, command: Words) {
   while not locks.try_take_build() { machine.pause(poll_interval) }
   locks.check_in_place()
   var record = locks.load() else Record.new()
@@ -31,7 +41,7 @@ pub fn serve(folder: Path, request: Request, command: Words) {
   child = build.prepare(command, locks.create_log(number))
   dropped = record.begin(Run {
     number,
-    job: request.job,
+    job,
     began: machine.now(),
     began_at: Clock.now(),
     label: label_of(command),
@@ -43,7 +53,7 @@ pub fn serve(folder: Path, request: Request, command: Words) {
 
   // The handoff. Whoever takes the next lock from now on finds this build in the record, and so
   // queues another only for a request that came too late for it.
-  locks.release_next(request.job)
+  locks.release_next(job)
   child.release()
   record.finish(child.wait())
   locks.save(record)
