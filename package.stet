@@ -5,3 +5,8 @@ limits src/main.stet
   may run anything
   may read ., /proc/sys/kernel/random/boot_id
   may edit $--dir, .onebuild
+
+limits src/stress/main.stet
+  may run anything
+  may read /proc
+  may edit $TMPDIR, /tmp

@@ -1,0 +1,55 @@
+// Judges a round by what the builds and the callers saw. It knows nothing of onebuild's record.
+
+pub type Violation =
+  | overlap(Text)
+  | stale(saved: Int, built: Int)
+  | wrong_result(saved: Int, code: Int)
+  | too_many_builds(Int)
+  | save_lost(saved: Int, published: Int)
+  | jammed
+
+pub Violation is Shown {
+  fn text(self) -> LogLine {
+    match self {
+      :overlap(line) => "two builds overlapped, at the journal's line {line}"
+      :stale(saved, built) => "the caller for version {saved} was handed version {built}"
+      :wrong_result(saved, code) =>
+        "the caller for version {saved} got {code}, which isn't its build's result"
+      :too_many_builds(count) => "one burst made {count} builds"
+      :save_lost(saved, published) => "version {saved} was saved, but the site has {published}"
+      :jammed => "a request is stuck"
+    }
+  }
+}
+
+// Returns how many builds ran. Each has to end before the next begins.
+pub fn count_builds(journal: Str) -> Int {
+  var running: Str? = none, count = 0
+  for line in journal.lines() {
+    match line.words().list() {
+      ["begin", pid, _] if running is none => (running, count) = (pid, count + 1)
+      ["end", pid] if running == pid => running = none
+      else => fail Violation.overlap(line)
+    }
+  }
+
+  count
+}
+
+// Checks a caller that wasn't killed against the last build whose output it showed.
+pub fn check_caller(saved: Int, code: Int, output: Str) {
+  versions = output.lines().filter_map(line => line.strip_prefix("built ")?.to_int())
+  built = versions.last() else fail Violation.wrong_result(saved, code)
+  if built < saved { fail Violation.stale(saved, built) }
+  if code != built % 3 { fail Violation.wrong_result(saved, code) }
+}
+
+expect count_builds("begin 7 1\nend 7\nbegin 8 2\nend 8\n") == 2
+expect count_builds("begin 7 1\nbegin 8 2\nend 7\nend 8\n") fails :overlap("begin 8 2")
+
+test "a caller needs a fresh build, and that build's result" {
+  check_caller(5, 1, "built 5\nonebuild: the result of build 2 was lost\nbuilt 7\n")
+  expect check_caller(5, 1, "built 4\n") fails :stale(5, 4)
+  expect check_caller(5, 0, "built 5\n") fails :wrong_result(5, 0)
+  expect check_caller(5, 0, "") fails :wrong_result(5, 0)
+}
