@@ -68,6 +68,8 @@ pub fn Build.wait(self) -> Ending {
 
 // The other side of the gate. Returns only if the command doesn't start.
 pub fn pass_gate(command: Words) -> u8 {
+  claim before exec.replace(_, _) { is_released returned true }
+
   if not is_released() { return own_failure }
   program = command[0]
   reason = exec.replace(exec.any_program(program, command[1..]), exec.Start { input: :discard })

@@ -16,6 +16,20 @@ const longest_interval = 50ms
 
 // Returns how the build that covered this request ended.
 pub fn request_build(folder: Path, command: Words) -> Ending {
+  // The result is that of a recorded build of this command, which began after this call did.
+  claim if succeeds {
+    last machine.now returned arrived
+      and last machine.job_of(command) returned job
+      and last Locks.look returned view
+      and any run in view.record.runs {
+        record.is_fresh(run, Request { job, arrived }) and run.state == :ended(result)
+      }
+  }
+
+  // Wherever it's killed or suspended, it leaves no lock held and no record half written.
+  claim Locks.try_take_build never called and Locks.try_take_next never called
+  claim Locks.save never called
+
   request = Request { arrived: machine.now(), job: machine.job_of(command) }
   locks = Locks.open(folder)
   var display = Display.new(), runner: exec.ChildId? = none, interval = first_interval

@@ -130,6 +130,10 @@ pub fn Record.standing(self, request: Request, is_watched: Bool) -> Standing {
 
 // The run whose end hasn't been recorded. Its process may or may not be alive.
 pub fn Record.unfinished(self) -> read Run? {
+  claim every run in @runs {
+    if run.state is :running(_) { result == run }
+  }
+
   run = try @runs.last()
   if run.state is :running(_) { run } else { none }
 }

@@ -1,8 +1,8 @@
 // A runner is a background process that sees to it that one request gets a build, and then exits.
 // Only runners hold locks, so a launcher that's killed or suspended can't hold anyone up.
 import system
-import ./build { Words }
-import ./locks { Locks }
+import ./build { Build, Words }
+import ./locks { Locks, View }
 import ./machine
 import ./record { Job, Label, Record, Request, Run, max_label_bytes }
 
@@ -12,6 +12,19 @@ const standby_interval = 25ms
 
 // Returns once another runner has begun a build that covers the request, or this one has run it.
 pub fn serve(folder: Path, request: Request, command: Words) {
+  // It builds only as the holder of the next lock, and only for a request that needs it.
+  claim before run_next(_, job, _) {
+    job == request.job
+      and last Locks.try_take_next(_, job) returned true
+      and last View.standing(_, request) returned :uncovered
+  }
+
+  // It never walks away from a request that has no build.
+  claim if succeeds {
+    run_next returned _
+      or (last View.standing(_, request) returned standing and standing is not :uncovered)
+  }
+
   locks = Locks.open(folder)
   loop {
     // The lock comes before the look. Only its holder begins a build for this job, so a request
@@ -27,6 +40,38 @@ pub fn serve(folder: Path, request: Request, command: Words) {
 
 // For the holder of the next lock.
 fn run_next(locks: Locks, job: Job, command: Words) {
+  // No build starts without the build lock, or while the last one in the record is still going.
+  claim before Build.release(_) { last Locks.try_take_build returned true }
+  claim before Build.release(_) {
+    last Locks.load returned loaded
+      and (if loaded is some(found) and found.unfinished() is some(orphan) {
+        last machine.is_still_going(checked) returned false and checked == orphan
+      })
+  }
+
+  // A build does no work until it's in the record, with a time that has already passed.
+  claim before Build.release(child) {
+    last Locks.save(_, saved) returned _
+      and saved.runs.last() is some(run)
+      and run.state == :running(child.process)
+      and run.job == job
+      and machine.now returned run.began
+  }
+
+  // The next lock is handed on only once the build can be seen in the record.
+  claim before Locks.release_next(_, _) { Locks.save returned _ }
+
+  // There's one build, and the result that's recorded is its own.
+  claim Build.release.calls.size <= 1
+  claim if succeeds {
+    Build.release called
+      and last Build.wait returned ending
+      and last Locks.save(_, saved) returned _
+      and saved.runs.last() is some(run)
+      and run.job == job
+      and run.state == :ended(ending)
+  }
+
   while not locks.try_take_build() { machine.pause(poll_interval) }
   locks.check_in_place()
   var record = locks.load() else Record.new()
