@@ -1,5 +1,6 @@
 // These tests run real launchers and runners on a simulated machine. Only the command is pretend.
 import io
+import sim
 import tasks
 import unix
 import server/scenarios {
@@ -49,8 +50,9 @@ fn child_main() -> u8 {
   version
 }
 
+// Like most commands, the build carries on if its output is lost.
 fn print(text: Str) {
-  io.write_stdout(text) catch e { panic("the log takes output") }
+  io.write_stdout(text) catch _ {}
 }
 
 fn with_machine(scene: fn()) {
@@ -238,6 +240,38 @@ test "whichever process dies, builds don't overlap and no result is stale" with 
     })
 
     expect result_of(save()) == 4
+  })
+}
+
+test "whatever fails, a caller gets a fresh result or an error, and the next is served"
+    with scenarios {
+  with_machine(() => {
+    expect result_of(save()) == 1
+
+    // :slow has a build that hangs for ever. That looks like a long one, so callers rightly wait.
+    simulate(except: [:slow], () => {
+      for at, caller in [save(), save()] {
+        code = result_of(caller) else panic("a caller is stuck")
+
+        // The others are for an error such as a full disk, for SIGKILL and for SIGTERM.
+        expect at + 2 <= code <= 3 or (code is 125 | 137 | 143 and Sim.has_faults())
+      }
+    })
+
+    expect result_of(save()) == 4
+  })
+}
+
+test "a burst whose launchers start together makes two builds at most" with scenarios {
+  with_machine(() => {
+    Site.save()
+    simulate(only: [], () => {
+      callers = List.filled_by(5, _ => start_command("run make"))
+      for caller in callers { expect result_of(caller) == 1 }
+    })
+
+    wait(5s)
+    expect Site.builds().size <= 2
   })
 }
 
