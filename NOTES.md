@@ -12,3 +12,15 @@
 4. I exit with the result of the build that covered my request.
 5. A dead waiter or a lingering helper never holds up my request.
 6. My last save reaches the site, even if my launcher is killed while it waits.
+
+## Other rules that a user would notice
+- Ctrl-C ends only that caller's wait. To stop a build, kill the process that `status` names.
+- There's no time limit, so a build that hangs holds up later requests. So does one that calls onebuild on the same folder and waits for it.
+- A request is safe from a kill once its launcher has started its runner, which it does before it prints anything. If both are killed before a build begins, that save waits for the next request.
+- A build has no terminal and no input. It gets its caller's variables, except those that begin with STET_. A script needs a #! line.
+- A build's output goes to a file, so writing to `/dev/stderr` with `>` empties it, and callers may miss some lines. `>&2` is fine.
+- If a build is killed after its runner was, nobody stops its workers, and they count as helpers.
+- If the folder is removed, callers whose build has begun still get its result, and those that are queued exit with 125. A newcomer makes new locks, so its build may overlap the old one.
+- A damaged record is replaced at the next build, and the numbering starts again.
+- A caller that was suspended for more than 16 builds gets the result of a later one.
+- All callers have to be on one machine, and in the same container if there is one.

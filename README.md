@@ -1,3 +1,68 @@
 # onebuild
 
-Folds a burst of rebuild requests into one run and at most one follow-up, using two file locks and no daemon.
+Folds a burst of rebuild requests into one run and at most one follow-up, using two file locks and no daemon. It's for Linux.
+
+Put `onebuild run` in front of your build command. The first request builds at once, and everyone who arrives meanwhile shares a single follow-up. Each caller sees the output of the build that covers it, and exits with that build's result.
+
+## Build it and try it
+
+    stet release
+    cp out/main out/onebuild
+    PATH=$PWD/out:$PATH
+
+Ask for twelve builds, get two, and then list them:
+
+    cd "$(mktemp -d)"
+    for save in $(seq 12); do onebuild run sh -c 'sleep 1; echo built' & sleep 0.02; done; wait
+    onebuild status
+
+A caller that had to wait sees this. The build's own output, both streams of it, goes to standard output, and the rest to standard error.
+
+    onebuild: waiting for build 1 to end
+    onebuild: build 2 covers this request
+    built
+    onebuild: build 2 succeeded
+
+The locks and logs are in ./.onebuild, or the folder that `--dir DIR` names before the command. All callers have to use the same folder. Keep it out of what your editor watches and what your build cleans.
+
+| Exit code | Meaning |
+|-|-|
+| the build's own | The build exited |
+| 128 + N | Signal N killed the build |
+| 126, 127 | The command can't be run, or wasn't found |
+| 125 | onebuild itself failed, as on a full disk |
+| 2 | onebuild's command line is wrong |
+
+## The stress demonstration
+
+    stress onebuild --rounds 15 --burst 12
+
+It fires bursts at a pretend site whose builds often fail and leave helpers. It kills launchers at random, and in every third round their runners too. It judges by what the builds and callers saw, and exits with 1 at an overlap, a stale or wrong result, an extra build, a lost save or a jam.
+
+## How it works
+
+A *launcher* notes when it arrived, hands its request to a background *runner*, and watches the record until a build that began later has ended. It holds no lock. A runner exits once its request has a build, so none is left when the builds are over.
+
+- **next.lock** picks the one runner that builds next. The others stand by until they see its build in the record.
+- **build.lock** is held for the length of a build, and contains the record of the last 16 runs.
+
+The runner that holds next.lock waits for build.lock, and starts the build's process, which stops at a gate. The runner records that process and the time, lets go of next.lock, opens the gate, and at the end records the result.
+
+| If | Then |
+|-|-|
+| a launcher is killed or suspended | Its runner carries on, so its save is still built and others get their result |
+| a waiting runner is killed | The kernel frees its lock, and its launcher starts another |
+| the runner of a build is killed | The build goes on, and the next runner waits for the recorded process. Its result is lost, so its callers share another build |
+| a build leaves a helper | The helper has neither lock, nor any caller's pipe, and is left alone |
+| a build is killed | Its runner kills the rest of its process group, and its callers get 128 + N |
+
+## What's proved and what's tested
+
+Proved, about the steps that each process takes:
+- A launcher's result is that of a recorded build, with the same hash of its command and folder, whose recorded start is after the launcher's arrival.
+- A launcher takes no lock and never writes the record.
+- A runner builds only after taking next.lock and finding no build in the record that can answer its request. Unless it fails, it doesn't leave before it has seen such a build or run one.
+- A runner opens the gate only after it has taken build.lock, seen any unfinished build in the record end, and recorded the new one. The gate runs the command only after it's opened.
+- The result that a runner records is its own build's, and only a build that exited with 0 maps to exit code 0.
+
+Only tested: that these steps add up to the rules in NOTES.md when processes race and die, and all that rests on Linux, such as the locks, the clock and telling whether a process is alive. So are the hash, the record's format, the output and `status`. The tests run the launchers and runners on a simulated machine with kills, disk faults and power cuts. The scripts in test/ use real processes, and include the stress demonstration.
