@@ -16,7 +16,7 @@
 ## Other rules that a user would notice
 - Ctrl-C ends only that caller's wait. To stop a build, kill the process that `status` names.
 - There's no time limit, so a build that hangs holds up later requests. So does one that calls onebuild on the same folder and waits for it.
-- A request is safe from a kill once its launcher has started its runner, which it does before it prints anything. If both are killed before a build begins, that save waits for the next request.
+- A request is safe from a kill of its launcher once that has printed anything. If the runners are killed too, before a build begins, that save waits for the next request.
 - A build has no terminal and no input. It gets its caller's variables, except those that begin with STET_. A script needs a #! line.
 - A build's output goes to a file, so writing to `/dev/stderr` with `>` empties it, and callers may miss some lines. `>&2` is fine.
 - If a build is killed after its runner was, nobody stops its workers, and they count as helpers.

@@ -27,8 +27,9 @@ pub fn request_build(folder: Path, command: Words) -> Ending {
   }
 
   // Wherever it's killed or suspended, it leaves no lock held and no record half written.
-  claim Locks.try_take_build never called and Locks.try_take_next never called
-  claim Locks.save never called
+  claim never uses Disk.lock
+  claim never uses FileControl.flock
+  claim never uses Disk.write_at
 
   request = Request { arrived: machine.now(), job: machine.job_of(command) }
   locks = Locks.open(folder)

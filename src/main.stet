@@ -7,6 +7,9 @@ import ./record { Instant, Job, Request }
 import ./runner
 import ./status
 
+// The claims on run_next say when a gate may open, so nothing else may open one.
+claim never uses build.Build.release except [runner.run_next]
+
 // Folds a burst of rebuild requests into one run and at most one follow-up.
 data Options {
   dir: cli.File?,  // the folder for the locks and logs (default: .onebuild)

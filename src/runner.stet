@@ -41,6 +41,7 @@ pub fn serve(folder: Path, request: Request, command: Words) {
 // For the holder of the next lock.
 fn run_next(locks: Locks, job: Job, command: Words) {
   // No build starts without the build lock, or while the last one in the record is still going.
+  claim before Locks.load(_) { last Locks.try_take_build returned true }
   claim before Build.release(_) { last Locks.try_take_build returned true }
   claim before Build.release(_) {
     last Locks.load returned loaded
