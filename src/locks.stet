@@ -44,6 +44,9 @@ pub fn Locks.is_any_next_taken(self) -> Bool { is_locked(@next) }
 
 // Needs no lock. Returns none if the record is damaged, as it may be after a power cut.
 pub fn Locks.load(self) -> Record? {
+  // One bad read is never taken for damage.
+  claim if succeeds and result is none { read_page.calls.size >= 2 }
+
   var contents = read_page(@build)
   loop {
     if record.decode(contents) is some(whole) { return whole }
@@ -59,6 +62,14 @@ pub fn Locks.load(self) -> Record? {
 pub fn Locks.look(self) -> View {
   // The lock comes first. A runner records its result before it lets go, so in this order a build
   // that has just ended isn't mistaken for one whose runner died.
+  claim before Locks.load(_) { Locks.is_build_taken returned _ }
+  claim before Locks.is_build_taken(_) { Locks.load never called }
+  claim if succeeds {
+    last Locks.is_build_taken returned result.is_watched
+      and last Locks.load returned loaded
+      and if loaded is some(found) { result.record == found } else { result.record.runs.is_empty() }
+  }
+
   is_watched = @is_build_taken()
   View { record: @load() else Record.new(), is_watched }
 }
