@@ -4,7 +4,8 @@ import sim
 import tasks
 import unix
 import server/scenarios {
-  HostProcess, current_failure, main_host, read_file, run_command, start_command, wait, write_file,
+  HostProcess, current_failure, main_host, read_file, remove_file, run_command, start_command, wait,
+  write_file,
 }
 import ./locks
 
@@ -225,6 +226,29 @@ test "a damaged record is replaced" with scenarios {
     expect result_of(save()) == 1
     write_file(".onebuild/build.lock", "what a power cut left")
     expect result_of(save()) == 2 and result_of(save()) == 3
+  })
+}
+
+test "a queued runner builds nothing under a lock that was removed" with scenarios {
+  with_machine(() => {
+    first = save()
+    second = save()
+
+    // With the first runner dead, the second has the build lock already, and waits for the build.
+    if each(false, true) {
+      first.signal(:kill)
+      kill_process(first_runner)
+      wait(50ms)
+    }
+
+    remove_file(".onebuild/{each("build.lock", "next.lock")}")
+    if each(false, true) {
+      main_host().run_function(() => { _ = locks.Locks.open(".onebuild") })
+    }
+
+    expect result_of(second) == 125
+    expect Site.builds() == [1]
+    expect result_of(save()) == 3
   })
 }
 

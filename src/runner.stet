@@ -50,6 +50,11 @@ fn run_next(locks: Locks, job: Job, command: Words) {
       })
   }
 
+  // The locks are seen to be the ones that newcomers would take, once all the waiting is over.
+  claim before Build.release(_) { Locks.check_in_place returned _ }
+  claim before Locks.try_take_build(_) { Locks.check_in_place never called }
+  claim before machine.is_still_going(_) { Locks.check_in_place never called }
+
   // A build does no work until it's in the record, with a time that has already passed.
   claim before Build.release(child) {
     last Locks.save(_, saved) returned _
@@ -74,7 +79,6 @@ fn run_next(locks: Locks, job: Job, command: Words) {
   }
 
   while not locks.try_take_build() { machine.pause(poll_interval) }
-  locks.check_in_place()
   var record = locks.load() else Record.new()
 
   // The lock was free, so an unfinished run is one whose runner died. Its build may still be going.
@@ -83,6 +87,7 @@ fn run_next(locks: Locks, job: Job, command: Words) {
     record.finish(none)
   }
 
+  locks.check_in_place()
   number = record.next_number()
   child = build.prepare(command, locks.create_log(number))
   dropped = record.begin(Run {
