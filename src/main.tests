@@ -229,6 +229,27 @@ test "a damaged record is replaced" with scenarios {
   })
 }
 
+test "a write that stalls halfway doesn't make an answered request build again" with scenarios {
+  with_machine(() => {
+    caller = save()
+    caller.signal(:stop)
+    wait(2 * build_time)
+    main_host().run_function(() => {
+      writer = locks.Locks.open(".onebuild")
+      expect writer.try_take_build()
+      whole = writer.load() else panic("the record is whole")
+      io.open_to_write(".onebuild/build.lock").write_at(9, "???")
+      caller.signal(:cont)
+      wait(200ms)
+      writer.save(whole)
+    })
+
+    expect result_of(caller) == 1
+    wait(build_time)
+    expect Site.builds() == [1]
+  })
+}
+
 test "a queued runner builds nothing under a lock that was removed" with scenarios {
   with_machine(() => {
     first = save()

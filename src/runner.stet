@@ -4,7 +4,7 @@ import system
 import ./build { Build, Words }
 import ./locks { Locks, View }
 import ./machine
-import ./record { Job, Label, Record, Request, Run, max_label_bytes }
+import ./record { Label, Record, Request, Run, is_fresh, max_label_bytes }
 
 // Only one runner for each job is next, so it can look more often than those that stand by.
 const poll_interval = 5ms
@@ -13,9 +13,10 @@ const standby_interval = 25ms
 // Returns once another runner has begun a build that covers the request, or this one has run it.
 pub fn serve(folder: Path, request: Request, command: Words) {
   // It builds only as the holder of the next lock, and only for a request that needs it.
-  claim before run_next(_, job, _) {
-    job == request.job
-      and last Locks.try_take_next(_, job) returned true
+  claim before run_next(_, served, words) {
+    served == request
+      and words == command
+      and last Locks.try_take_next(_, request.job) returned true
       and last View.standing(_, request) returned :uncovered
   }
 
@@ -35,11 +36,11 @@ pub fn serve(folder: Path, request: Request, command: Words) {
     machine.pause(standby_interval)
   }
 
-  run_next(locks, request.job, command)
+  run_next(locks, request, command)
 }
 
 // For the holder of the next lock.
-fn run_next(locks: Locks, job: Job, command: Words) {
+fn run_next(locks: Locks, request: Request, command: Words) {
   // No build starts without the build lock, or while the last one in the record is still going.
   claim before Locks.load(_) { last Locks.try_take_build returned true }
   claim before Build.release(_) { last Locks.try_take_build returned true }
@@ -48,6 +49,11 @@ fn run_next(locks: Locks, job: Job, command: Words) {
       and (if loaded is some(found) and found.unfinished() is some(orphan) {
         last machine.is_still_going(checked) returned false and checked == orphan
       })
+  }
+
+  // No build is made for a request that has its result already.
+  claim before Build.release(_) {
+    last Locks.load returned loaded and not has_result(loaded, request)
   }
 
   // The locks are seen to be the ones that newcomers would take, once all the waiting is over.
@@ -60,26 +66,34 @@ fn run_next(locks: Locks, job: Job, command: Words) {
     last Locks.save(_, saved) returned _
       and saved.runs.last() is some(run)
       and run.state == :running(child.process)
-      and run.job == job
+      and run.job == request.job
       and machine.now returned run.began
   }
 
   // The next lock is handed on only once the build can be seen in the record.
   claim before Locks.release_next(_, _) { Locks.save returned _ }
 
-  // There's one build, and the result that's recorded is its own.
+  // Any other request gets one build, and the result that's recorded is that build's own.
   claim Build.release.calls.size <= 1
   claim if succeeds {
-    Build.release called
-      and last Build.wait returned ending
-      and last Locks.save(_, saved) returned _
-      and saved.runs.last() is some(run)
-      and run.job == job
-      and run.state == :ended(ending)
+    Build.release called or (last Locks.load returned loaded and has_result(loaded, request))
+  }
+
+  claim if succeeds {
+    after Build.release(_) returned _ {
+      last Build.wait returned ending
+        and last Locks.save(_, saved) returned _
+        and saved.runs.last() is some(run)
+        and run.job == request.job
+        and run.state == :ended(ending)
+    }
   }
 
   while not locks.try_take_build() { machine.pause(poll_interval) }
   var record = locks.load() else Record.new()
+
+  // A look without the lock can catch the record half written, and so miss the result.
+  if record.standing(request, false) is :answered(_, _) { return }
 
   // The lock was free, so an unfinished run is one whose runner died. Its build may still be going.
   if record.unfinished() is some(orphan) {
@@ -92,7 +106,7 @@ fn run_next(locks: Locks, job: Job, command: Words) {
   child = build.prepare(command, locks.create_log(number))
   dropped = record.begin(Run {
     number,
-    job,
+    job: request.job,
     began: machine.now(),
     began_at: Clock.now(),
     label: label_of(command),
@@ -104,10 +118,15 @@ fn run_next(locks: Locks, job: Job, command: Words) {
 
   // The handoff. Whoever takes the next lock from now on finds this build in the record, and so
   // queues another only for a request that came too late for it.
-  locks.release_next(job)
+  locks.release_next(request.job)
   child.release()
   record.finish(child.wait())
   locks.save(record)
+}
+
+spec fn has_result(loaded: Record?, request: Request) -> Bool {
+  loaded is some(found)
+    and any run in found.runs { is_fresh(run, request) and run.state is :ended(_) }
 }
 
 fn label_of(command: Words) -> Label { command.join(" ").first_bytes(max_label_bytes) }
