@@ -3,14 +3,15 @@
 // - build.lock is held by the runner whose build is going. It contains the record, which only its
 //   holder writes.
 // - next.lock is held by the runner that will build next. Each job locks a byte of its own, so
-//   that each has a follow-up of its own.
+//   that each has a follow-up of its own. The bytes after those are for marks. A mark is a shared
+//   lock that says that a request is waiting. Nobody ever waits for one.
 //
 // The kernel frees a lock when its holder dies. No child inherits these files, so neither a build
 // nor its helpers can keep one locked.
 import file_details
 import io
 import system
-import ./record { Job, Record, Request, Standing }
+import ./record { Audience, Job, Record, Request, Standing }
 
 pub type Locks { folder: Path, build: io.File, next: io.File }
 
@@ -39,8 +40,36 @@ pub fn Locks.release_next(self, job: Job) {
 }
 
 // These two ask whether another process has the lock. They don't take it, even for a moment.
-pub fn Locks.is_build_taken(self) -> Bool { is_locked(@build) }
-pub fn Locks.is_any_next_taken(self) -> Bool { is_locked(@next) }
+pub fn Locks.is_build_taken(self) -> Bool { is_locked(@build, 0, record.job_count) }
+pub fn Locks.is_any_next_taken(self) -> Bool { is_locked(@next, 0, record.job_count) }
+
+// Marks the request as waiting, until this process lets go of the files.
+pub fn Locks.mark(self, request: Request) {
+  claim before Disk.lock(_, at, count, mode) {
+    at == mark_byte(request.job, request.arrived.nanos) and count == 1 and mode is :shared
+  }
+
+  claim if succeeds { Disk.lock returned :done }
+
+  at = mark_byte(request.job, request.arrived.nanos)
+  if Disk.lock(@next.handle, at, 1, :shared) is :failed(reason) { fail @next.error(reason) }
+}
+
+// Whether another process has marked one of these requests. Only for an audience from this boot.
+pub fn Locks.is_anyone_waiting(self, audience: Audience) -> Bool {
+  // It says no only after finding the byte of each of them free.
+  claim if succeeds and not result {
+    audience.from >= audience.to
+      or (last Disk.is_locked(_, at, count) returned :unlocked
+        and every nanos in audience.from..audience.to {
+          at <= mark_byte(audience.job, nanos) < at + count
+        })
+  }
+
+  if audience.from >= audience.to { return false }
+  first = mark_byte(audience.job, audience.from)
+  is_locked(@next, first, mark_byte(audience.job, audience.to - 1) - first + 1)
+}
 
 // Needs no lock. Returns none if the record is damaged, as it may be after a power cut.
 pub fn Locks.load(self) -> Record? {
@@ -95,6 +124,16 @@ pub fn Locks.check_in_place(self) {
   check_named(@next, "{@folder}/next.lock")
 }
 
+// A job's marks lie in order of arrival, from a place that its hash picks, so one question covers
+// an audience. Two jobs' marks can mingle, as do all those after 36 years without a reboot, but
+// that only keeps a run for longer than it's needed.
+fn mark_byte(job: Job, nanos: Int) -> Int {
+  // No mark gets in the way of a next lock.
+  claim result >= record.job_count
+
+  record.job_count + job / 2 + nanos.clamp(0, record.job_count / 2)
+}
+
 fn check_named(file: io.File, path: Path) {
   named = file_details.metadata(path, true) else fail file.error(:missing)
   if not named.is_same_file(file_details.metadata_of(file)) { fail file.error(:changed) }
@@ -115,8 +154,8 @@ fn try_lock(file: io.File, at: Job) -> Bool {
   }
 }
 
-fn is_locked(file: io.File) -> Bool {
-  match Disk.is_locked(file.handle, 0, record.job_count) {
+fn is_locked(file: io.File, at: Int, count: Int) -> Bool {
+  match Disk.is_locked(file.handle, at, count) {
     :locked => true
     :unlocked => false
     :failed(reason) => fail file.error(reason)

@@ -26,6 +26,34 @@ test "each job has a next lock of its own" {
   expect second.try_take_next(0)
 }
 
+test "a mark is seen by just the audiences that it's in, until its last holder is gone" {
+  job = each(0, record.job_count - 1)
+  (launcher, runner, builder) = (Locks.open("state"), Locks.open("state"), Locks.open("state"))
+  waiting = Request { job, arrived: Instant { boot: 0, nanos: 100 } }
+  launcher.mark(waiting)
+  runner.mark(waiting)
+  for from in [Int.min_value(), 99, 100, 101] {
+    for to in [99, 100, 101, Int.max_value()] {
+      expect builder.is_anyone_waiting(Audience { job, boot: 0, from, to }) == (from <= 100 < to)
+    }
+  }
+
+  audience = Audience { job, boot: 0, from: 0, to: 200 }
+  expect not builder.is_anyone_waiting(Audience { ..audience, job: 1 << 40 })
+  _ = take launcher
+  expect builder.is_anyone_waiting(audience)
+  _ = take runner
+  expect not builder.is_anyone_waiting(audience)
+}
+
+test "a mark holds nobody up" (waiting: Request, job: Job) {
+  (launcher, runner) = (Locks.open("state"), Locks.open("state"))
+  launcher.mark(waiting)
+  expect not runner.is_any_next_taken() and not runner.is_build_taken()
+  expect runner.try_take_next(job) and runner.try_take_build()
+  Locks.open("state").mark(waiting)
+}
+
 test "a saved record is seen by others, and so is damage" {
   writer = Locks.open("state")
   reader = Locks.open("state")

@@ -54,6 +54,15 @@ Record is Bytes { is_saved = true }
 // Where a request stands. The numbers are those of runs.
 pub type Standing = answered(Int, Ending) | building(Int) | uncovered
 
+// The requests for one job that arrived at `from` or later, and before `to`.
+pub data Audience { job: Job, boot: u64, from: Int, to: Int }
+
+pub spec fn is_in(audience: Audience, request: Request) -> Bool {
+  request.job == audience.job
+    and request.arrived.boot == audience.boot
+    and audience.from <= request.arrived.nanos < audience.to
+}
+
 pub fn Record.new() -> Record { Record {} }
 
 // The exit code that a shell would report.
@@ -90,6 +99,16 @@ pub spec fn is_fresh(run: Run, request: Request) -> Bool {
   not is_stale and run.job == request.job
 }
 
+// A request is owed the result of the first fresh run that has one.
+pub spec fn is_owed(runs: [Run], at: Int, request: Request) -> Bool {
+  0 <= at < runs.size
+    and is_fresh(runs[at], request)
+    and runs[at].state is :ended(_)
+    and every earlier in 0..at {
+      not is_fresh(runs[earlier], request) or runs[earlier].state is not :ended(_)
+    }
+}
+
 // `is_watched` says whether the build lock is held. If it isn't, nobody is left to record how the
 // running build ends, so that build can't answer anyone.
 pub fn Record.standing(self, request: Request, is_watched: Bool) -> Standing {
@@ -97,6 +116,15 @@ pub fn Record.standing(self, request: Request, is_watched: Bool) -> Standing {
   claim if result is :answered(number, ending) {
     any run in @runs {
       is_fresh(run, request) and run.number == number and run.state == :ended(ending)
+    }
+  }
+
+  // Nor the result of a later build than their own.
+  claim every at in 0..@runs.size {
+    if is_owed(@runs, at, request) {
+      result is :answered(number, ending)
+        and number == @runs[at].number
+        and @runs[at].state == :ended(ending)
     }
   }
 
@@ -126,6 +154,27 @@ pub fn Record.standing(self, request: Request, is_watched: Bool) -> Standing {
   }
 
   :uncovered
+}
+
+// Who is owed the result of the run at this position. Returns none if it has no result.
+pub fn Record.audience(self, at: Int) -> Audience? {
+  require 0 <= at < @runs.size
+  claim every request: Request {
+    is_owed(@runs, at, request) == (result is some(audience) and is_in(audience, request))
+  }
+
+  run = @runs[at]
+  if run.state is not :ended(_) { return none }
+  var from = Int.min_value()
+  for earlier in @runs[..at] {
+    if earlier.job == run.job
+        and earlier.began.boot == run.began.boot
+        and earlier.state is :ended(_) {
+      from = max(from, earlier.began.nanos)
+    }
+  }
+
+  Audience { job: run.job, boot: run.began.boot, from, to: run.began.nanos }
 }
 
 // The run whose end hasn't been recorded. Its process may or may not be alive.

@@ -51,6 +51,13 @@ test "a lost build passes its callers on to the next one" {
   expect record_of([none, :exited(4)]).standing(request_at(1), true) == :answered(2, :exited(4))
 }
 
+test "a result is owed to those who arrived since the last one of its job" {
+  record = record_of([:exited(0), none, :killed(9)])
+  expect record.audience(0) == Audience { job: site, boot: 7, from: Int.min_value(), to: 100 }
+  expect record.audience(1) is none
+  expect record.audience(2) == Audience { job: site, boot: 7, from: 100, to: 300 }
+}
+
 test "a full record drops its oldest run" {
   var record = record_of(List<Ending?>.filled(15, none))
   expect record.begin_at(1600) is none
