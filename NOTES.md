@@ -22,5 +22,5 @@
 - If a build is killed after its runner was, nobody stops its workers, and they count as helpers.
 - If the folder is removed, callers whose build has begun still get its result, and those that are queued exit with 125. A newcomer makes new locks, so its build may overlap the old one.
 - A damaged record is replaced at the next build, and the numbering starts again.
-- A caller that was suspended for more than 16 builds gets the result of a later one.
+- A caller that's suspended gets its own build's result and output, however many builds follow. That run stays in `status`, and its log in the folder, until the first build after the caller has gone.
 - All callers have to be on one machine, and in the same container if there is one.

@@ -41,10 +41,10 @@ It fires bursts at a pretend site whose builds often fail and leave helpers. It 
 
 ## How it works
 
-A *launcher* notes when it arrived, hands its request to a background *runner*, and watches the record until a build that began later has ended. It holds no lock. A runner exits once its request has a build, so none is left when the builds are over.
+A *launcher* notes when it arrived, hands its request to a background *runner*, and watches the record until a build that began later has ended. It holds no lock that anyone waits for. A runner exits once its request has a build, so none is left when the builds are over.
 
-- **next.lock** picks the one runner that builds next. The others stand by until they see its build in the record.
-- **build.lock** is held for the length of a build, and contains the record of the last 16 runs.
+- **next.lock** picks the one runner that builds next. The others stand by until they see its build in the record. Each waiting request also has a *mark* there, a shared lock on a byte that stands for its command and arrival.
+- **build.lock** is held for the length of a build, and contains the record: the last 16 runs, and any older one whose result is owed to a marked request.
 
 The runner that holds next.lock waits for build.lock, and starts the build's process, which stops at a gate. The runner records that process and the time, lets go of next.lock, opens the gate, and at the end records the result.
 
@@ -60,7 +60,7 @@ The runner that holds next.lock waits for build.lock, and starts the build's pro
 
 Proved, about the steps that each process takes:
 - A launcher's result is that of a recorded build, with the same hash of its command and folder, whose recorded start is after the launcher's arrival.
-- A launcher takes no lock and never writes the record.
+- A launcher takes no lock but its mark, and never writes the record.
 - A runner builds only after taking next.lock and finding no build in the record that can answer its request. Unless it fails, it doesn't leave before it has seen such a build or run one.
 - A runner opens the gate only after it has taken build.lock, seen any unfinished build in the record end, and recorded the new one. The gate runs the command only after it's opened.
 - The result that a runner records is its own build's, and only a build that exited with 0 maps to exit code 0.

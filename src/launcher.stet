@@ -6,7 +6,7 @@ import net
 import system
 import ./build { Words }
 import ./display { Display }
-import ./locks { Locks }
+import ./locks { Locks, View }
 import ./machine
 import ./record { Ending, Request }
 
@@ -26,13 +26,20 @@ pub fn request_build(folder: Path, command: Words) -> Ending {
       }
   }
 
-  // Wherever it's killed or suspended, it leaves no lock held and no record half written.
-  claim never uses Disk.lock
+  // Its request is marked before it can have a build, so that build's run is kept for it.
+  claim before start_runner(_, request, _) { Locks.mark(_, request) returned _ }
+  claim before View.standing(_, request) { Locks.mark(_, request) returned _ }
+
+  // Wherever it's killed or suspended, it leaves no lock that anyone waits for, and no record half
+  // written.
+  claim before Disk.lock(_, at, _, mode) { at >= record.job_count and mode is :shared }
+  claim never uses Disk.lock except [Locks.mark]
   claim never uses FileControl.flock
   claim never uses Disk.write_at
 
   request = Request { arrived: machine.now(), job: machine.job_of(command) }
   locks = Locks.open(folder)
+  locks.mark(request)
   var display = Display.new(), runner: exec.ChildId? = none, interval = first_interval
   loop {
     view = locks.look()

@@ -74,14 +74,14 @@ pub fn Locks.is_anyone_waiting(self, audience: Audience) -> Bool {
 // Needs no lock. Returns none if the record is damaged, as it may be after a power cut.
 pub fn Locks.load(self) -> Record? {
   // One bad read is never taken for damage.
-  claim if succeeds and result is none { read_page.calls.size >= 2 }
+  claim if succeeds and result is none { read_whole.calls.size >= 2 }
 
-  var contents = read_page(@build)
+  var contents = read_whole(@build)
   loop {
     if record.decode(contents) is some(whole) { return whole }
 
     // A read that overlapped a write can have some of each version.
-    again = read_page(@build)
+    again = read_whole(@build)
     if again == contents { return none }
     contents = again
   }
@@ -139,11 +139,11 @@ fn check_named(file: io.File, path: Path) {
   if not named.is_same_file(file_details.metadata_of(file)) { fail file.error(:changed) }
 }
 
-fn read_page(file: io.File) -> List<u8> {
-  var page = List.filled(record.page_size, u8(0))
-  size = file.read_at(0, edit page)
-  page.truncate(size)
-  page
+fn read_whole(file: io.File) -> List<u8> {
+  var contents = List.filled(file.size(), u8(0))
+  size = file.read_at(0, edit contents)
+  contents.truncate(size)
+  contents
 }
 
 fn try_lock(file: io.File, at: Job) -> Bool {

@@ -60,7 +60,7 @@ test "a saved record is seen by others, and so is damage" {
   expect reader.load() == Record.new()
 
   var saved = Record.new()
-  _ = saved.begin(Run { number: 1, job: 0, began: Instant { boot: 0, nanos: 0 }, state: :lost })
+  saved.begin(Run { number: 1, job: 0, began: Instant { boot: 0, nanos: 0 }, state: :lost })
   writer.save(saved)
   expect reader.load() == saved
 
@@ -84,7 +84,7 @@ const request = Request { job: 0, arrived: Instant { boot: 0, nanos: 0 } }
 fn record_in_mid_build() -> Record {
   var latest = Record.new()
   state = record.State.running(BuildProcess { pid: 1, start_time: 0 })
-  _ = latest.begin(Run { number: 1, job: 0, began: Instant { boot: 0, nanos: 1 }, state })
+  latest.begin(Run { number: 1, job: 0, began: Instant { boot: 0, nanos: 1 }, state })
   latest
 }
 

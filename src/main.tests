@@ -35,7 +35,8 @@ fn Project.has_overlapped(self) -> Bool { @overlapped }
 with Site = Project {}
 
 // A simulated process can't turn into another program, so this plays the command after the gate.
-// It exits with the version that it built, which tells a test whose result a caller got.
+// It exits with the version that it built, which tells a test whose result a caller got. The
+// command `instant` takes no time.
 fn child_main() -> u8 {
   if Env.args()[0] != "gate" { return main() }
 
@@ -45,7 +46,7 @@ fn child_main() -> u8 {
   if not is_released { return build.own_failure }
   (count, version) = Site.begin()
   print("building version {version}\n")
-  _ = tasks.sleep(build_time)
+  if not Env.args().any(word => word == "instant") { _ = tasks.sleep(build_time) }
   print("done\n")
   Site.end(count)
   version
@@ -146,6 +147,79 @@ test "different commands take turns, and don't share a result" with scenarios {
   })
 }
 
+test "forty commands at once are each built once, and each caller sees its own" with scenarios {
+  with_machine(() => {
+    // The first build is held up until they're all in the queue.
+    _ = save()
+    process_of(first_build).signal(:stop)
+    callers = List.filled_by(40, at => save("run instant {at}"))
+    process_of(first_build).signal(:cont)
+    for caller in callers {
+      expect result_of(caller) == 41
+      expect caller.stdout() == "building version 41\ndone\n"
+    }
+
+    wait(build_time)
+    expect Site.builds().size == 41
+  })
+}
+
+// Which of the builds still have a log.
+fn logs() -> List<Int> {
+  List
+    .filled_by(Site.builds().size, at => at + 1)
+    .filter(number => read_file(".onebuild/build-{number}.log") is not none)
+}
+
+test "a suspended caller's run is kept until it's gone, and no others are" with scenarios {
+  with_machine(() => {
+    expect result_of(save()) == 1
+    suspended = save()
+    suspended.signal(:stop)
+    for version in 3..=20 { expect result_of(save()) == version }
+    expect logs() == [2] + List.filled_by(16, at => at + 5)
+
+    if each(true, false) {
+      suspended.signal(:cont)
+      expect result_of(suspended) == 2
+      expect suspended.stdout() == "building version 2\ndone\n"
+    } else {
+      suspended.signal(:kill)
+    }
+
+    expect result_of(save()) == 21
+    expect logs() == List.filled_by(16, at => at + 6)
+  })
+}
+
+test "a runner that's slow to look doesn't build a second time" with scenarios {
+  with_machine(() => {
+    for _ in 0..3 { save().signal(:kill) }
+    process_of(third_runner).signal(:stop)
+    wait(2 * build_time)
+    for at in 0..17 { _ = result_of(save("run instant {at}")) }
+    process_of(third_runner).signal(:cont)
+    wait(build_time)
+    expect Site.builds().size == 19
+  })
+}
+
+test "runs from an earlier boot aren't kept for this one's callers" with scenarios {
+  with_machine(() => {
+    expect result_of(save()) == 1
+    main_host().run_function(() => {
+      files = locks.Locks.open(".onebuild")
+      var run = copy files.look().record.runs[0], forged = record.Record.new()
+      run.began = Instant { boot: run.began.boot ^ 1, nanos: Int.max_value() }
+      forged.begin(run)
+      files.save(forged)
+    })
+
+    for _ in 0..16 { _ = result_of(save()) }
+    expect logs() == List.filled_by(16, at => at + 2)
+  })
+}
+
 test "a killed launcher's build goes on, and a killed waiter's save is still built" with scenarios {
   with_machine(() => {
     for _ in 0..2 { save().signal(:kill) }
@@ -159,6 +233,11 @@ test "a killed launcher's build goes on, and a killed waiter's save is still bui
 const first_runner = 1
 const first_build = 2
 const second_runner = 4
+const third_runner = 6
+
+fn process_of(number: Int) -> HostProcess {
+  scenarios.process_with_pid(unix.first_child_pid + number)
+}
 
 fn kill_process(number: Int) {
   expect main_host().run_function(() => ProcessControl.signal(unix.first_child_pid + number, :kill))
@@ -210,7 +289,7 @@ test "a process from another boot, or with a reused ID, isn't waited for" with s
         run.state = :running(record.BuildProcess { ..process, start_time: process.start_time + 1 })
       }
 
-      _ = forged.begin(run)
+      forged.begin(run)
       files.save(forged)
     })
 

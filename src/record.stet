@@ -2,10 +2,9 @@
 import bytes { Bytes }
 import crc
 
-// How many runs the record keeps. They have to fit in one page, which a kill can't leave half
-// written.
-pub const max_runs = 16
-pub const page_size = 4096
+// How many runs the record always keeps. They fit in one page, which a kill can't leave half
+// written. An older run stays only while someone is waiting for its result.
+pub const recent_count = 16
 
 // A reading of the clock that all processes share. Unlike the time of day it never goes back, but
 // it starts again at each boot.
@@ -45,7 +44,6 @@ pub const max_label_bytes = 80
 
 // The runs, oldest first.
 pub type Record { pub readonly runs: List<Run> = [] }
-  claim @runs.size <= max_runs
   claim every at in 0..@runs.size - 1 { @runs[at].state is not :running(_) }
 
 Ending is Bytes
@@ -191,14 +189,29 @@ pub fn Record.next_number(self) -> Int {
   if @runs.last() is some(run) { run.number + 1 } else { 1 }
 }
 
-// Adds a run. If the record was full, returns the oldest run, which made room for it.
-pub fn Record.begin(edit self, take run: Run) -> Run? {
+pub fn Record.begin(edit self, take run: Run) {
   require @unfinished() is none
-  claim @runs.last() == old run
+  claim @runs == old @runs + [old run]
 
-  dropped: Run? = if @runs.size == max_runs { @runs.remove(0) } else { none }
   @runs.push(run)
-  dropped
+}
+
+// Removes the run at this position. The last one has to stay, since the numbering goes on from it.
+pub fn Record.forget(edit self, at: Int) {
+  require 0 <= at < @runs.size - 1
+
+  // Nobody loses their result, unless it was this run's.
+  claim every request: Request {
+    every kept in 0..(old @runs).size {
+      if kept != at and is_owed(old @runs, kept, request) {
+        is_owed(@runs, if kept < at { kept } else { kept - 1 }, request)
+      }
+    }
+  }
+
+  claim @runs == (old @runs)[..at] + (old @runs)[at + 1..]
+
+  _ = @runs.remove(at)
 }
 
 // Ends the unfinished run. With no ending, its result is lost.

@@ -6,7 +6,7 @@ fn request_at(nanos: Int, job: Job = site, boot: u64 = 7) -> Request {
   Request { job, arrived: Instant { boot, nanos } }
 }
 
-fn Record.begin_at(edit self, nanos: Int) -> Run? {
+fn Record.begin_at(edit self, nanos: Int) {
   began = Instant { boot: 7, nanos }
   @begin(Run { number: @next_number(), job: site, began, state: :running(process) })
 }
@@ -15,7 +15,7 @@ fn Record.begin_at(edit self, nanos: Int) -> Run? {
 fn record_of(endings: [Ending?]) -> Record {
   var record = Record {}
   for at, ending in endings {
-    _ = record.begin_at(100 * (at + 1))
+    record.begin_at(100 * (at + 1))
     record.finish(ending)
   }
 
@@ -40,7 +40,7 @@ test "a tie, another job or another boot doesn't count" {
 
 test "a running build counts only while someone is watching it" {
   var record = Record {}
-  _ = record.begin_at(100)
+  record.begin_at(100)
   expect record.standing(request_at(99), true) == :building(1)
   expect record.standing(request_at(99), false) == :uncovered
   expect record.standing(request_at(101), true) == :uncovered
@@ -58,12 +58,12 @@ test "a result is owed to those who arrived since the last one of its job" {
   expect record.audience(2) == Audience { job: site, boot: 7, from: 100, to: 300 }
 }
 
-test "a full record drops its oldest run" {
-  var record = record_of(List<Ending?>.filled(15, none))
-  expect record.begin_at(1600) is none
-  record.finish(:exited(0))
-  expect record.begin_at(1700)?.number == 1
-  expect record.runs.map(run => run.number) == List.filled_by(16, at => at + 2)
+test "a forgotten run leaves the other answers and the numbering as they were" {
+  var record = record_of([:exited(1), :exited(2), :exited(3)])
+  record.forget(1)
+  expect record.standing(request_at(99), false) == :answered(1, :exited(1))
+  expect record.standing(request_at(299), false) == :answered(3, :exited(3))
+  expect record.next_number() == 4
 }
 
 test "a record reads back, whatever a longer one left after it" (
@@ -82,12 +82,12 @@ test "a record that's cut short or changed is seen to be damaged" {
   expect decode(contents) is none
 }
 
-test "the largest record fits in a page" {
+test "the recent runs fit in a page" {
   most = Int.max_value()
   var record = Record {}
-  for _ in 0..max_runs {
+  for _ in 0..recent_count {
     if record.unfinished() is not none { record.finish(:killed(127)) }
-    _ = record.begin(Run {
+    record.begin(Run {
       number: most,
       job: job_count - 1,
       began: Instant { boot: u64.max_value(), nanos: most },

@@ -1,10 +1,11 @@
 // A runner is a background process that sees to it that one request gets a build, and then exits.
-// Only runners hold locks, so a launcher that's killed or suspended can't hold anyone up.
+// Only runners hold locks that others wait for, so a launcher that's killed or suspended can't hold
+// anyone up.
 import system
 import ./build { Build, Words }
 import ./locks { Locks, View }
 import ./machine
-import ./record { Label, Record, Request, Run, is_fresh, max_label_bytes }
+import ./record { Label, Record, Request, Run, is_fresh, max_label_bytes, recent_count }
 
 // Only one runner for each job is next, so it can look more often than those that stand by.
 const poll_interval = 5ms
@@ -20,6 +21,9 @@ pub fn serve(folder: Path, request: Request, command: Words) {
       and last View.standing(_, request) returned :uncovered
   }
 
+  // The run that answers it is kept, however long it takes to look and even if its launcher dies.
+  claim before Locks.look(_) { Locks.mark(_, request) returned _ }
+
   // It never walks away from a request that has no build.
   claim if succeeds {
     run_next returned _
@@ -27,6 +31,7 @@ pub fn serve(folder: Path, request: Request, command: Words) {
   }
 
   locks = Locks.open(folder)
+  locks.mark(request)
   loop {
     // The lock comes before the look. Only its holder begins a build for this job, so a request
     // that's uncovered now stays so until this runner acts.
@@ -102,9 +107,10 @@ fn run_next(locks: Locks, request: Request, command: Words) {
   }
 
   locks.check_in_place()
+  make_room(locks, edit record, request.arrived.boot)
   number = record.next_number()
   child = build.prepare(command, locks.create_log(number))
-  dropped = record.begin(Run {
+  record.begin(Run {
     number,
     job: request.job,
     began: machine.now(),
@@ -113,7 +119,6 @@ fn run_next(locks: Locks, request: Request, command: Words) {
     state: :running(child.process),
   })
 
-  if dropped is some(oldest) { locks.remove_log(oldest.number) }
   locks.save(record)
 
   // The handoff. Whoever takes the next lock from now on finds this build in the record, and so
@@ -122,6 +127,20 @@ fn run_next(locks: Locks, request: Request, command: Words) {
   child.release()
   record.finish(child.wait())
   locks.save(record)
+}
+
+// Drops each run that won't be recent once another is added, unless someone is waiting for it.
+fn make_room(locks: Locks, edit latest: Record, boot: u64) {
+  for at in reverse 0..latest.runs.size - (recent_count - 1) {
+    if latest.audience(at) is some(audience)
+        and audience.boot == boot
+        and locks.is_anyone_waiting(audience) {
+      continue
+    }
+
+    locks.remove_log(latest.runs[at].number)
+    latest.forget(at)
+  }
 }
 
 spec fn has_result(loaded: Record?, request: Request) -> Bool {

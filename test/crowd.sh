@@ -1,0 +1,59 @@
+#!/bin/sh
+# Queues many more commands than the record usually holds, with two callers for each.
+set -eu
+. "$(dirname "$0")/checks.sh"
+
+commands=$(seq 100)
+callers=
+
+# A failure mustn't leave the suspended callers behind.
+suspended=
+trap 'rm -f hold; [ -z "$suspended" ] || kill -CONT $suspended' EXIT
+
+ask() {
+  "$PROGRAM" run sh -c "echo $1 >> journal; echo $1; exit $1" > "$2.out" 2> "$2.err" &
+  callers="$callers $1:$2:$!"
+}
+
+# The first build goes on until the file hold is gone, for a minute at most.
+touch hold journal
+"$PROGRAM" run sh -c 'for _ in $(seq 3000); do [ -e hold ] || break; sleep 0.02; done' 2> err &
+await test -s err
+
+for n in $commands; do ask "$n" "awake-$n"; done
+awake=$callers
+callers=
+for n in $commands; do
+  ask "$n" "late-$n"
+  suspended="$suspended $!"
+done
+late=$callers
+for n in $commands; do await test -s "awake-$n.err" -a -s "late-$n.err"; done
+
+# Each caller has its own command's exit code and output.
+expect_results() {
+  for caller in "$@"; do
+    n=${caller%%:*}
+    name=${caller#*:}
+    expect_exit "$n" wait "${caller##*:}"
+    expect_file "${name%:*}.out" "$n"
+  done
+}
+
+# With half of them suspended, every run has to be kept, and the record outgrows a page.
+kill -STOP $suspended
+rm hold
+expect_results $awake
+[ "$(wc -c < .onebuild/build.lock)" -gt 4096 ] || fail "the record should have outgrown a page"
+kill -CONT $suspended
+suspended=
+expect_results $late
+
+# Once the last runner has gone, a build trims the record and the logs.
+is_trimmed() { "$PROGRAM" run true 2> err && [ "$("$PROGRAM" status | wc -l)" = 16 ]; }
+await is_trimmed
+[ "$(ls .onebuild/*.log | wc -l)" = 16 ] || fail "the logs weren't trimmed"
+
+# No command ran twice.
+sort -n journal > ran
+expect_file ran "$commands"
