@@ -5,7 +5,9 @@ import system
 import ./build { Build, Words }
 import ./locks { Locks, View }
 import ./machine
-import ./record { Label, Record, Request, Run, is_fresh, max_label_bytes, recent_count }
+import ./record {
+  Label, Record, Request, Run, is_fresh, is_in, is_owed, max_label_bytes, recent_count,
+}
 
 // Only one runner for each job is next, so it can look more often than those that stand by.
 const poll_interval = 5ms
@@ -65,6 +67,10 @@ fn run_next(locks: Locks, request: Request, command: Words) {
   claim before Build.release(_) { Locks.check_in_place returned _ }
   claim before Locks.try_take_build(_) { Locks.check_in_place never called }
   claim before machine.is_still_going(_) { Locks.check_in_place never called }
+
+  // A run leaves the record only by way of make_room.
+  claim never uses Record.forget except [make_room]
+  claim before make_room(_, _, boot) { boot == request.arrived.boot }
 
   // A build does no work until it's in the record, with a time that has already passed.
   claim before Build.release(child) {
@@ -131,7 +137,26 @@ fn run_next(locks: Locks, request: Request, command: Words) {
 
 // Drops each run that won't be recent once another is added, unless someone is waiting for it.
 fn make_room(locks: Locks, edit latest: Record, boot: u64) {
+  // Nobody who is still waiting loses their result.
+  claim before Record.forget(current, at) {
+    every request: Request {
+      if is_owed(current.runs, at, request) and request.arrived.boot == boot {
+        last Locks.is_anyone_waiting(_, audience) returned false and is_in(audience, request)
+      }
+    }
+  }
+
+  // The recent runs stay, and with nobody waiting, they're all that do.
+  claim before Record.forget(current, at) { current.runs.size - at >= recent_count }
+  claim if succeeds and Locks.is_anyone_waiting never returned true {
+    latest.runs.size < recent_count
+  }
+
   for at in reverse 0..latest.runs.size - (recent_count - 1) {
+    invariant if Locks.is_anyone_waiting never returned true {
+      latest.runs.size < max(at, 0) + recent_count
+    }
+
     if latest.audience(at) is some(audience)
         and audience.boot == boot
         and locks.is_anyone_waiting(audience) {
