@@ -52,6 +52,14 @@ pub fn Build.release(self) {
 
 // Waits for the command's own process, and not for any helper that it leaves.
 pub fn Build.wait(self) -> Ending {
+  // The ending is the one that the system reported for this process.
+  claim if succeeds {
+    last exec.wait_for_end(child) returned reported and child == @child and match result {
+      :exited(code) => reported is :exited(actual) and actual == code
+      :killed(signal) => reported is :killed(actual) and actual == signal
+    }
+  }
+
   // Until the process is reaped, its ID can't be given to another, so it's safe to signal.
   Exec.defer_reaping(@child, true)
   match exec.wait_for_end(@child) {

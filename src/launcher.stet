@@ -26,6 +26,15 @@ pub fn request_build(folder: Path, command: Words) -> Ending {
       }
   }
 
+  // Of those in the record, it's the first to have a result.
+  claim if succeeds {
+    last View.standing(view, request) returned _ and every at in 0..view.record.runs.size {
+      if record.is_owed(view.record.runs, at, request) {
+        view.record.runs[at].state == :ended(result)
+      }
+    }
+  }
+
   // Its request is marked before it can have a build, so that build's run is kept for it.
   claim before start_runner(_, request, _) { Locks.mark(_, request) returned _ }
   claim before View.standing(_, request) { Locks.mark(_, request) returned _ }

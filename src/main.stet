@@ -37,6 +37,11 @@ fn words(program: cli.Setting, arguments: cli.Rest) -> Words {
 }
 
 fn perform(options: Options) -> u8 {
+  // `run` exits with its build's result, or else fails.
+  claim if succeeds and options.action is :run(_, _) {
+    last launcher.request_build returned ending and result == ending.exit_code()
+  }
+
   folder: Path = if options.dir is some(dir) { dir.path() } else { ".onebuild" }
   match options.action {
     :run(program, arguments) =>

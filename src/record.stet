@@ -67,6 +67,7 @@ pub fn Record.new() -> Record { Record {} }
 pub fn Ending.exit_code(self) -> u8 {
   claim (result == 0) == (self is :exited(0))
   claim if self is :exited(code) { result == code }
+  claim if self is :killed(signal) { result == 128 + signal }
 
   match self {
     :exited(code) => code

@@ -81,6 +81,9 @@ fn run_next(locks: Locks, request: Request, command: Words) {
       and machine.now returned run.began
   }
 
+  // What it builds is the command that it was given.
+  claim before build.prepare(words, _) { words == command }
+
   // The next lock is handed on only once the build can be seen in the record.
   claim before Locks.release_next(_, _) { Locks.save returned _ }
 
