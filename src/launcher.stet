@@ -39,6 +39,12 @@ pub fn request_build(folder: Path, command: Words) -> Ending {
   claim before start_runner(_, request, _) { Locks.mark(_, request) returned _ }
   claim before View.standing(_, request) { Locks.mark(_, request) returned _ }
 
+  // Once it has said anything, it can be killed at no loss: its request has a runner or a build.
+  claim before Display.wait_behind(_, _) { start_runner returned _ }
+  claim before Display.follow(_, _, _) {
+    last View.standing returned standing and standing is not :uncovered
+  }
+
   // Wherever it's killed or suspended, it leaves no lock that anyone waits for, and no record half
   // written.
   claim before Disk.lock(_, at, _, mode) { at >= record.job_count and mode is :shared }

@@ -147,6 +147,9 @@ fn read_whole(file: io.File) -> List<u8> {
 }
 
 fn try_lock(file: io.File, at: Job) -> Bool {
+  // An error is never taken for having the lock.
+  claim if succeeds and result { Disk.lock(_, at, 1, :exclusive) returned :done }
+
   match Disk.lock(file.handle, at, 1, :exclusive) {
     :done => true
     :failed(:busy) => false
@@ -155,6 +158,9 @@ fn try_lock(file: io.File, at: Job) -> Bool {
 }
 
 fn is_locked(file: io.File, at: Int, count: Int) -> Bool {
+  // An error is never taken for a free lock.
+  claim if succeeds and not result { Disk.is_locked(_, at, count) returned :unlocked }
+
   match Disk.is_locked(file.handle, at, count) {
     :locked => true
     :unlocked => false

@@ -28,5 +28,15 @@ pub fn job_of(command: Words) -> Job {
 
 // Whether the process of an unfinished run is alive.
 pub fn is_still_going(run: Run) -> Bool {
+  // A build counts as over only if the machine has rebooted, or the system says that its process is
+  // gone or that another has its ID. An error never counts.
+  claim if succeeds and not result and run.state is :running(process) {
+    (last now returned present and present.boot != run.began.boot)
+      or Machine.process(process.pid) returned :failed(:missing)
+      or (last Machine.process(process.pid) returned :ok(info)
+        and info.start_time is some(time)
+        and time != process.start_time)
+  }
+
   run.state is :running(process) and run.began.boot == now().boot and build.is_running(process)
 }

@@ -84,8 +84,10 @@ fn run_next(locks: Locks, request: Request, command: Words) {
   // What it builds is the command that it was given.
   claim before build.prepare(words, _) { words == command }
 
-  // The next lock is handed on only once the build can be seen in the record.
+  // The next lock is handed on once the build can be seen in the record, and before it's waited
+  // for.
   claim before Locks.release_next(_, _) { Locks.save returned _ }
+  claim before Build.wait(_) { Locks.release_next(_, request.job) returned _ }
 
   // Any other request gets one build, and the result that's recorded is that build's own.
   claim Build.release.calls.size <= 1
