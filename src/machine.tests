@@ -44,6 +44,12 @@ test "two requests are one job only if their words are the same" {
   expect Set.of(commands.map(command => job_in(1, 1, command))).size == commands.size
 }
 
+test "jobs use all 61 bits, so that two hardly ever collide" {
+  var seen = u64(0)
+  for at in 0..100 { seen |= u64(job_in(1, 1, ["make", "{at}"])) }
+  expect seen == (1 << 61) - 1
+}
+
 test "a folder's number doesn't run into the command" {
   expect job_in(1, 1, ["2to3"]) != job_in(1, 12, ["to3"])
 }

@@ -204,17 +204,41 @@ test "a runner that's slow to look doesn't build a second time" with scenarios {
   })
 }
 
+// Leaves one build in the record, from a boot that had lasted longer than this one will.
+fn build_and_reboot() {
+  expect result_of(save()) == 1
+  main_host().run_function(() => {
+    files = locks.Locks.open(".onebuild")
+    var run = copy files.look().record.runs[0], forged = record.Record.new()
+    run.began.nanos = Int.max_value()
+    forged.begin(run)
+    files.save(forged)
+  })
+
+  write_file("/proc/sys/kernel/random/boot_id", "second boot")
+}
+
+test "a result from before a reboot is never handed out, though the clock has gone back"
+    with scenarios {
+  with_machine(() => {
+    build_and_reboot()
+    expect result_of(save()) == 2
+  })
+}
+
+test "a change of the date neither makes a result stale nor costs a build" with scenarios {
+  with_machine(() => {
+    callers = [save(), save()]
+    scenarios.move_clock(each(-1h, 1h))
+    third = save()
+    expect callers.map(caller => result_of(caller)) == [1, 3] and result_of(third) == 3
+    expect Site.builds() == [1, 3]
+  })
+}
+
 test "runs from an earlier boot aren't kept for this one's callers" with scenarios {
   with_machine(() => {
-    expect result_of(save()) == 1
-    main_host().run_function(() => {
-      files = locks.Locks.open(".onebuild")
-      var run = copy files.look().record.runs[0], forged = record.Record.new()
-      run.began = Instant { boot: run.began.boot ^ 1, nanos: Int.max_value() }
-      forged.begin(run)
-      files.save(forged)
-    })
-
+    build_and_reboot()
     for _ in 0..16 { _ = result_of(save()) }
     expect logs() == List.filled_by(16, at => at + 2)
   })
@@ -349,6 +373,16 @@ test "a queued runner builds nothing under a lock that was removed" with scenari
     expect result_of(second) == 125
     expect Site.builds() == [1]
     expect result_of(save()) == 3
+  })
+}
+
+test "a launcher whose locks were removed doesn't replace its runner" with scenarios {
+  with_machine(() => {
+    callers = [save(), save()]
+    remove_file(".onebuild/build.lock")
+    kill_process(second_runner)
+    expect callers.map(caller => result_of(caller)) == [1, 125]
+    expect Site.builds() == [1]
   })
 }
 

@@ -60,6 +60,16 @@ rm hold
 sleep 0.5
 expect_file journal begin
 
+# A killed launcher's pipes close at once, though its runner and its build go on.
+start_case
+{ sh -c 'echo $$ > launcher; exec "$PROGRAM" run sh build' 2>&1 | cat; touch closed; } > seen &
+await test -s journal
+kill -9 "$(cat launcher)"
+await test -e closed
+expect_file journal begin
+rm hold
+await grep -q end journal
+
 # A helper runs on, and holds up neither the next request nor a reader of the caller's output.
 timeout 30 sh -c '"$PROGRAM" run sh -c "sleep 60 & echo \$! > helper" 2>&1 | cat'
 expect_exit 0 timeout 30 "$PROGRAM" run true

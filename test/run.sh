@@ -19,6 +19,11 @@ expect_exit 0 "$PROGRAM" run sh -c 'echo one; echo two >&2; echo three'
 expect_file out "$(printf 'one\ntwo\nthree')"
 [ "$("$PROGRAM" run seq 5000000 2> err | cksum)" = "$(seq 5000000 | cksum)" ] || fail "output was lost"
 
+# A build that empties its log is followed from the top again.
+"$PROGRAM" run timeout 30 sh -c \
+  'echo a long line; until [ -s shown ]; do sleep 0.02; done; echo short > /dev/stderr' > shown 2> err
+expect_file shown "$(printf 'a long line\nshort')"
+
 # Output that can't be written doesn't change the result.
 "$PROGRAM" run echo hello > /dev/full 2> err
 grep -q "can't show" err
