@@ -2,6 +2,7 @@
 
 ## Open questions about the spec
 - **May the folder hold more than the two files?** Launchers coordinate only through the two. Each recent build also has a log beside them, so that every caller can see its output. No decision depends on a log.
+- **How small does the record have to be?** No fixed size can keep rules 3 and 4, so it has the last 16 runs, and at most one more for each request that was still waiting when the last build began.
 - **When is a build over?** Nothing tells a helper from a straggler, so a build is over when its command's own process ends. A command has to wait for any work that counts as part of it.
 - **Which requests are the same?** Those with the same command and working folder. Others take turns and never share a result. Environment variables aren't compared, so a shared build has those of one of its callers.
 
@@ -21,6 +22,6 @@
 - A build's output goes to a file, so writing to `/dev/stderr` with `>` empties it, and callers may miss some lines. `>&2` is fine.
 - If a build is killed after its runner was, nobody stops its workers, and they count as helpers.
 - If the folder is removed, callers whose build has begun still get its result, and those that are queued exit with 125. A newcomer makes new locks, so its build may overlap the old one.
-- A damaged record is replaced at the next build, and the numbering starts again.
+- A damaged record is replaced at the next build, and the numbering starts again. Callers who hadn't yet read their result get another build. Besides a power cut, a runner that's killed as it writes can do this, but only if the record has outgrown 4 KB, as with dozens of different commands at once.
 - A caller that's suspended gets its own build's result and output, however many builds follow. That run stays in `status`, and its log in the folder, until the first build after the caller has gone.
 - All callers have to be on one machine, and in the same container if there is one.

@@ -58,11 +58,33 @@ The runner that holds next.lock waits for build.lock, and starts the build's pro
 
 ## What's proved and what's tested
 
-Proved, about the steps that each process takes:
-- A launcher's result is that of a recorded build, with the same hash of its command and folder, whose recorded start is after the launcher's arrival.
-- A launcher takes no lock but its mark, and never writes the record.
-- A runner builds only after taking next.lock and finding no build in the record that can answer its request. Unless it fails, it doesn't leave before it has seen such a build or run one.
-- A runner opens the gate only after it has taken build.lock, seen any unfinished build in the record end, and recorded the new one. The gate runs the command only after it's opened.
-- The result that a runner records is its own build's, and only a build that exited with 0 maps to exit code 0.
+The proofs are about the steps that one process takes, whatever the others and the system do.
 
-Only tested: that these steps add up to the rules in NOTES.md when processes race and die, and all that rests on Linux, such as the locks, the clock and telling whether a process is alive. So are the hash, the record's format, the output and `status`. The tests run the launchers and runners on a simulated machine with kills, disk faults and power cuts. The scripts in test/ use real processes, and include the stress demonstration.
+**Results** (rules 1 and 4 in NOTES.md)
+- A launcher's result is that of a recorded build, with the same hash of its command and folder, whose recorded start is after the launcher's arrival. Of those in the record, it's the first that has a result.
+- A runner records the ending that the system reported for its own build, and `run` exits with the code for the ending that its launcher found. Only a build that exited with 0 maps to 0.
+- A launcher and a runner each mark their request before they look for its build. A runner drops a run only if it isn't among the last 16, and it found no mark for any request of this boot that's owed its result. If it finds no marks, it drops all but those 16.
+- A look asks about the build lock before it reads the record, and one bad read is never taken for damage.
+
+**No overlap** (rule 2)
+- A runner opens the gate only after it has taken build.lock, seen any unfinished build in the record end, then checked that the lock files are in place, and recorded the new build. The gate runs the command only after it's opened.
+- An error is never taken for having a lock, or for a build's process being gone.
+
+**One follow-up** (rule 3)
+- A runner builds at most once, only after taking next.lock, and only if the record that it read under build.lock has no result for its request.
+
+**No jam and no lost save** (rules 5 and 6)
+- A launcher never writes the record. Its only lock is its mark, which is shared and lies beyond the bytes that runners take in next.lock.
+- A launcher says that it's waiting only after it has started a runner or seen its build.
+- Unless it fails, a runner doesn't leave before it has run a build or seen one that can answer its request.
+
+**Only tested:**
+- That these steps add up to the rules when processes race and die, and that anyone's wait ever ends.
+- That different commands and folders get different hashes. A hash has 61 bits, so a collision is possible, though very unlikely.
+- That a request and its command reach the runner and the gate unchanged, and that each lock is taken on the right file.
+- The check that a lock file is in place, the record's format, the output and `status`.
+- All that rests on Linux, such as the locks, the clock, what a child inherits and telling whether a process is alive.
+
+**Checked at run time:** the record's checksum, and that only its last run is unfinished. A record that fails counts as damaged.
+
+The tests run the launchers and runners on a simulated machine with kills, disk faults and power cuts. The scripts in test/ use real processes, and include the stress demonstration and a queue of 100 different commands with half of their callers suspended.
