@@ -38,6 +38,7 @@ pub fn request_build(folder: Path, command: Words) -> Ending {
   // Its request is marked before it can have a build, so that build's run is kept for it.
   claim before start_runner(_, request, _) { Locks.mark(_, request) returned _ }
   claim before View.standing(_, request) { Locks.mark(_, request) returned _ }
+  claim before Locks.look(_) { Locks.mark returned _ }
 
   // Once it has said anything, it can be killed at no loss: its request has a runner or a build.
   claim before Display.wait_behind(_, _) { start_runner returned _ }

@@ -70,7 +70,17 @@ fn run_next(locks: Locks, request: Request, command: Words) {
 
   // A run leaves the record only by way of make_room.
   claim never uses Record.forget except [make_room]
-  claim before make_room(_, _, boot) { boot == request.arrived.boot }
+  claim before make_room(_, current, boot) {
+    boot == request.arrived.boot
+      and last Locks.load returned loaded
+      and if loaded is some(found) { keeps_results(found.runs, current.runs) }
+  }
+
+  claim before Locks.save(_, saved) {
+    last make_room(_, kept, _) returned _
+      and saved.runs.size == kept.runs.size + 1
+      and every at in 0..kept.runs.size { saved.runs[at] == kept.runs[at] }
+  }
 
   // A build does no work until it's in the record, with a time that has already passed.
   claim before Build.release(child) {
@@ -170,6 +180,13 @@ fn make_room(locks: Locks, edit latest: Record, boot: u64) {
 
     locks.remove_log(latest.runs[at].number)
     latest.forget(at)
+  }
+}
+
+// They're the same runs, except that an unfinished one may have been given up as lost.
+spec fn keeps_results(found: [Run], current: [Run]) -> Bool {
+  found.size == current.size and every at in 0..found.size {
+    current[at] == found[at] or (found[at].state is :running(_) and current[at].state is :lost)
   }
 }
 
