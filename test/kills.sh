@@ -60,6 +60,17 @@ rm hold
 sleep 0.5
 expect_file journal begin
 
+# So does one whose worker is under timeout, which puts it in a process group of its own.
+start_case
+"$PROGRAM" run sh -c 'echo $$ > leader; timeout 60 sh build; echo published' &
+caller=$!
+await test -s journal
+kill "$(cat leader)"
+expect_exit 143 wait $caller
+rm hold
+sleep 0.5
+expect_file journal begin
+
 # A killed launcher's pipes close at once, though its runner and its build go on.
 start_case
 { sh -c 'echo $$ > launcher; exec "$PROGRAM" run sh build' 2>&1 | cat; touch closed; } > seen &
