@@ -1,0 +1,70 @@
+#!/bin/sh
+# Wherever a build puts a process, it's gone before the next build if the build was killed, and it's
+# left alone if the build exited.
+set -eu
+. "$(dirname "$0")/checks.sh"
+
+# This goes on until the file hold is gone, for a minute at most. Only SIGKILL stops it sooner.
+cat > work <<'END'
+trap '' HUP INT TERM
+touch working
+for _ in $(seq 3000); do [ -e hold ] || break; sleep 0.02; done
+END
+
+# The worker has the lock on the file busy for as long as it exists.
+echo 'exec 9> busy; flock 9; . ./work' > worker
+echo 'head -c 1 > /dev/null; . ./work' > slow-reader
+
+trap 'rm -f hold' EXIT
+failures=0
+
+report() {
+  echo "$*"
+  failures=$((failures + 1))
+}
+
+# Starts a build that runs the worker in the given way, and queues one that says whether it's gone.
+start_builds() {
+  rm -f working
+  touch hold stay
+  "$PROGRAM" run sh -c "echo \$\$ > leader; $1 & while [ -e stay -a -e hold ]; do sleep 0.02; done" \
+    2> first.err &
+  first=$!
+  await test -e working
+  rm -f second.err
+  "$PROGRAM" run flock -n busy true 2> second.err &
+  second=$!
+  await test -s second.err
+}
+
+end_worker() {
+  rm hold
+  flock busy true
+}
+
+# The ways are a plain child, a group or a session of its own, an orphan, and all of those at once.
+# In the last, dd has much memory to give back before it lets go of the lock, so it's slow to die.
+for way in \
+  'sh worker' \
+  'timeout 60 sh worker' \
+  'setsid -w sh worker' \
+  '(sh worker &)' \
+  '(setsid sh -c "timeout 60 setsid -f sh worker; true" &)' \
+  '(flock 9; dd if=/dev/zero bs=256M count=1 | sh slow-reader 9>&-) 9> busy'
+do
+  for signal in 9 15; do
+    start_builds "$way"
+    kill -$signal "$(cat leader)"
+    expect_exit $((128 + signal)) wait $first
+    wait $second || report "a worker outlived a build that got signal $signal: $way"
+    end_worker
+  done
+
+  start_builds "$way"
+  rm stay
+  expect_exit 0 wait $first
+  expect_exit 1 wait $second
+  end_worker
+done
+
+[ $failures = 0 ]
