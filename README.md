@@ -54,7 +54,7 @@ The runner that holds next.lock waits for build.lock, and starts the build's pro
 | a waiting runner is killed | The kernel frees its lock, and its launcher starts another |
 | the runner of a build is killed | The build goes on, and the next runner waits for the recorded process. Its result is lost, so its callers share another build |
 | a build leaves a helper | The helper has neither lock, nor any caller's pipe, and is left alone |
-| a build is killed | Its runner kills the rest of its process group, and its callers get 128 + N |
+| a build is killed | Its runner kills all that it started and waits until that's gone, and its callers get 128 + N |
 
 ## What's proved and what's tested
 

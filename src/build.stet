@@ -19,6 +19,7 @@ const cannot_run: u8 = 126
 const not_found: u8 = 127
 
 const go = "go"
+const reap_interval = 50ms
 
 // The command's program and then its arguments.
 pub type Words = List<Text> where it.size > 0
@@ -27,6 +28,9 @@ pub type Build { child: exec.ChildId, gate: net.ConnId, pub readonly process: Bu
 
 // Starts a process that waits at the gate, with both of its output streams going to `log`.
 pub fn prepare(command: Words, log: Path) -> Build {
+  // Whatever the build orphans becomes this process's child, so its workers can always be found.
+  if Exec.adopt_orphans() is :failed(reason) { fail error.other("can't adopt processes: {reason}") }
+
   arguments: List<Text> = ["gate", "--"] + command
   loop {
     child = start_self(arguments, :pipe, :file(log, :append), :same_as_output)
@@ -62,16 +66,30 @@ pub fn Build.wait(self) -> Ending {
 
   // Until the process is reaped, its ID can't be given to another, so it's safe to signal.
   Exec.defer_reaping(@child, true)
-  match exec.wait_for_end(@child) {
-    :exited(code) => :exited(u8(code))
-    :killed(signal) => {
-      // It had no chance to stop its workers, which would write over the next build. This can only
-      // fail if none is left that this user may kill, and the result stands either way.
-      _ = Exec.signal(@child, :kill, true)
-      :killed(SignalNumber.of(signal) else panic("signals have seven bits"))
+  loop {
+    match tasks.limit_waits(reap_interval, () => exec.wait_for_end(@child)) {
+      :exited(code) => return :exited(u8(code))
+      :killed(signal) => {
+        @stop_workers()
+        return :killed(SignalNumber.of(signal) else panic("signals have seven bits"))
+      }
+      :timed_out => reap_orphans()
+      :gone => panic("nothing else waits for it")
     }
-    :gone | :timed_out => panic("this is the only wait, and nothing cancels it")
   }
+}
+
+// A build that's killed has no chance to stop its workers, which would write over the next build.
+// This returns once they're gone, except for any that this user may not kill.
+fn Build.stop_workers(self) {
+  // Most are in its group, which can be killed in one step. That fails if none is left to kill.
+  _ = Exec.signal(@child, :kill, true)
+  exec.stop_adopted(:kill, 0s) catch :busy {}
+}
+
+// An orphan that has exited looks alive until it's reaped, and the build may be waiting for that.
+fn reap_orphans() {
+  while Exec.reap() is :exited(_, _) | :killed(_, _) {}
 }
 
 // The other side of the gate. Returns only if the command doesn't start.
