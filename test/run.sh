@@ -24,6 +24,11 @@ expect_file out "$(printf 'one\ntwo\nthree')"
   'echo a long line; until [ -s shown ]; do sleep 0.02; done; echo short > /dev/stderr' > shown 2> err
 expect_file shown "$(printf 'a long line\nshort')"
 
+# That goes for one that fills it past the old end, too.
+"$PROGRAM" run timeout 30 sh -c \
+  'echo one; until [ -s shown ]; do sleep 0.02; done; echo error in page.md > /dev/stderr' > shown 2> err
+expect_file shown "$(printf 'one\nerror in page.md')"
+
 # Output that can't be written doesn't change the result.
 "$PROGRAM" run echo hello > /dev/full 2> err
 grep -q "can't show" err
