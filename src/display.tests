@@ -1,0 +1,34 @@
+import system { FakeDisk, FakeStdout }
+
+with Fs, Disk, FileInfo, FileControl = FakeDisk.new()
+with Stdout, Console = FakeStdout.new()
+
+type Step = print(Padding) | empty_log | look
+type Padding = Int where 0 <= it <= 10_000
+
+test "each line that's in the log at a look is shown once, and whole" (steps: List<Step>) {
+  locks = Locks.open("state")
+  log = io.open_to_write(locks.create_log(1))
+  var display = Display.new(), unseen = "", expected = ""
+  for at, step in steps {
+    match step {
+      :print(padding) => {
+        line = "line {at}{".".repeat(padding)}\n"
+        log.add(line)
+        unseen.add(line)
+      }
+      :empty_log => {
+        log.resize(0)
+        unseen.clear()
+      }
+      :look => {
+        display.follow(locks, 1)
+        expected.add(replace(edit unseen, ""))
+        expect Stdout.out == expected.bytes
+      }
+    }
+  }
+
+  display.finish(locks, 1, :exited(0))
+  expect Stdout.out == (expected + unseen).bytes
+}
