@@ -19,7 +19,7 @@
 - There's no time limit, so a build that hangs holds up later requests. So does one that calls onebuild on the same folder and waits for it.
 - A request is safe from a kill of its launcher once that has printed anything. If the runners are killed too, before a build begins, that save waits for the next request.
 - A build has no terminal and no input. It gets its caller's variables, except those that begin with STET_. A script needs a #! line.
-- A build's output goes to a file, so writing to `/dev/stderr` with `>` empties it, and callers may miss some lines. `>&2` is fine.
+- A build's output goes to a file, so writing to `/dev/stderr` or `/dev/stdout` with `>` empties it. Callers then follow it from the top, so they may miss some lines or see some twice. `>&2` is fine.
 - A killed build takes with it everything that it started, even a server that it meant to leave. A process that its user may not kill, as under sudo, is given up on after 5 seconds.
 - If a build is killed after its runner was, nobody stops its workers, and they count as helpers.
 - If the folder is removed, callers whose build has begun still get its result, and those that are queued exit with 125. A newcomer makes new locks, so its build may overlap the old one.

@@ -6,12 +6,14 @@ import ./locks { Locks }
 import ./record { Ending }
 
 const chunk_size = 1 << 16
+const max_opening_size = 4096
 
 pub type Display {
   has_mentioned_wait: Bool = false,
   followed: Int? = none,  // the build whose output is being shown
   log: io.File? = none,   // none if that build's output can't be shown
   copied: Size = 0,
+  opening: List<u8> = [],  // the start of what has been copied
 }
 
 pub fn Display.new() -> Display { Display {} }
@@ -37,7 +39,7 @@ pub fn Display.finish(edit self, locks: Locks, number: Int, ending: Ending) {
 fn Display.switch_to(edit self, locks: Locks, number: Int) {
   if @followed is some(earlier) { Log.line("onebuild: the result of build {earlier} was lost") }
   Log.line("onebuild: build {number} covers this request")
-  (@followed, @copied) = (number, 0)
+  (@followed, @copied, @opening) = (number, 0, [])
   @log = io.open(locks.log_path(number)) catch e {
     @give_up_output(e)
     return
@@ -49,12 +51,17 @@ fn Display.copy_new_output(edit self) {
   log = @log else return
   size = log.size()
 
-  // A build empties its log if it opens it afresh, as `> /dev/stderr` does.
-  if size < @copied { @copied = 0 }
+  // A build empties its log if it opens it afresh, as `> /dev/stderr` does. It may have
+  // refilled it since, and then only the contents show that.
+  if size < @copied or log.read_exact(0, @opening.size) != @opening {
+    (@copied, @opening) = (0, [])
+  }
+
   while @copied < size {
     chunk = log.read_exact(@copied, min(size - @copied, chunk_size)) else return
     io.write_stdout(chunk)
     @copied += chunk.size
+    @opening.extend(chunk.first_items(max_opening_size - @opening.size))
   }
 }
 
