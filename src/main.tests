@@ -376,6 +376,22 @@ test "a queued runner builds nothing under a lock that was removed" with scenari
   })
 }
 
+test "a suspended caller isn't shown a newcomer's output once the folder is removed"
+    with scenarios {
+  with_machine(() => {
+    _ = save()
+    suspended = save()
+    suspended.signal(:stop)
+    wait(3 * build_time)
+    main_host().run_function(() => io.remove_tree(".onebuild"))
+    for _ in 0..2 { _ = result_of(save("run make docs")) }
+    suspended.signal(:cont)
+    expect result_of(suspended) == 2
+    expect suspended.stdout() == ""
+    expect suspended.stderr().contains("can't show the build's output")
+  })
+}
+
 test "a launcher whose locks were removed doesn't replace its runner" with scenarios {
   with_machine(() => {
     callers = [save(), save()]
