@@ -392,6 +392,35 @@ test "a suspended caller isn't shown a newcomer's output once the folder is remo
   })
 }
 
+type Reset = remove_folder | remove_record | damage_record
+
+test "however the numbering starts again, a caller's output goes with its result" with scenarios {
+  with_machine(() => {
+    is_queued = each(false, true)
+    if is_queued { _ = save() }
+    suspended = save()
+    suspended.signal(:stop)
+    wait(3 * build_time)
+    reset = each(Reset.all)
+    main_host().run_function(() => match reset {
+      :remove_folder => io.remove_tree(".onebuild")
+      :remove_record => io.remove(".onebuild/build.lock")
+      :damage_record => io.open_to_write(".onebuild/build.lock").write_at(9, "???")
+    })
+
+    command = each("run make", "run make docs")
+    for _ in 0..each(0..3) { _ = result_of(save(command)) }
+    Site.save()
+    suspended.signal(:cont)
+    version = result_of(suspended) else panic("the caller is stuck")
+    if is_queued and reset is not :damage_record and suspended.stdout() == "" {
+      expect suspended.stderr().contains("can't show the build's output")
+    } else {
+      expect suspended.stdout().ends_with("building version {version}\ndone\n")
+    }
+  })
+}
+
 test "a launcher whose locks were removed doesn't replace its runner" with scenarios {
   with_machine(() => {
     callers = [save(), save()]
