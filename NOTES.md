@@ -22,7 +22,7 @@
 - A build's output goes to a file, so writing to `/dev/stderr` or `/dev/stdout` with `>` empties it. Callers then follow it from the top, so they may miss some lines or see some twice. `>&2` is fine.
 - A killed build takes with it everything that it started, even a server that it meant to leave. A process that its user may not kill, as under sudo, is given up on after 5 seconds.
 - If a build is killed after its runner was, nobody stops its workers, and they count as helpers.
-- If the folder is removed, callers whose build has begun still get its result, and those that are queued exit with 125. A newcomer makes new locks, so its build may overlap the old one.
+- If the folder is removed, callers whose build has begun still get its result, though perhaps not its output, and those that are queued exit with 125. A newcomer makes new locks, so its build may overlap the old one.
 - A damaged record is replaced at the next build, and the numbering starts again. Callers who hadn't yet read their result get another build. Besides a power cut, a runner that's killed as it writes can do this, but only if the record has outgrown 4 KB, as with dozens of different commands at once.
 - A caller that's suspended gets its own build's result and output, however many builds follow. That run stays in `status`, and its log in the folder, until the first build after the caller has gone.
 - All callers have to be on one machine, and in the same container if there is one.

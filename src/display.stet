@@ -3,14 +3,14 @@
 import io
 import system
 import ./locks { Locks }
-import ./record { Ending }
+import ./record { Ending, Run }
 
 const chunk_size = 1 << 16
 const max_opening_size = 4096
 
 pub type Display {
   has_mentioned_wait: Bool = false,
-  followed: Int? = none,  // the build whose output is being shown
+  followed: Run? = none,  // the build whose output is being shown
   log: io.File? = none,   // none if that build's output can't be shown
   copied: Size = 0,
   opening: List<u8> = [],  // the start of what has been copied
@@ -26,21 +26,25 @@ pub fn Display.wait_behind(edit self, number: Int) {
 }
 
 // Shows whatever this build has printed since the last call.
-pub fn Display.follow(edit self, locks: Locks, number: Int) {
-  if @followed != number { @switch_to(locks, number) }
+pub fn Display.follow(edit self, locks: Locks, run: Run) {
+  // Numbers start again after a damaged record, so a build is known by when it began.
+  if @followed?.began != run.began { @switch_to(locks, run) }
   @copy_new_output() catch e { @give_up_output(e) }
 }
 
-pub fn Display.finish(edit self, locks: Locks, number: Int, ending: Ending) {
-  @follow(locks, number)
-  Log.line("onebuild: build {number} {ending}")
+pub fn Display.finish(edit self, locks: Locks, run: Run, ending: Ending) {
+  @follow(locks, run)
+  Log.line("onebuild: build {run.number} {ending}")
 }
 
-fn Display.switch_to(edit self, locks: Locks, number: Int) {
-  if @followed is some(earlier) { Log.line("onebuild: the result of build {earlier} was lost") }
-  Log.line("onebuild: build {number} covers this request")
-  (@followed, @copied, @opening) = (number, 0, [])
-  @log = io.open(locks.log_path(number)) catch e {
+fn Display.switch_to(edit self, locks: Locks, run: Run) {
+  if @followed is some(earlier) {
+    Log.line("onebuild: the result of build {earlier.number} was lost")
+  }
+
+  Log.line("onebuild: build {run.number} covers this request")
+  (@followed, @copied, @opening) = (run, 0, [])
+  @log = locks.open_log(run.number) catch e {
     @give_up_output(e)
     return
   }

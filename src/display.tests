@@ -1,4 +1,5 @@
 import system { FakeDisk, FakeStdout }
+import ./record { Instant }
 
 with Fs, Disk, FileInfo, FileControl = FakeDisk.new()
 with Stdout, Console = FakeStdout.new()
@@ -8,7 +9,8 @@ type Padding = Int where 0 <= it <= 10_000
 
 test "each line that's in the log at a look is shown once, and whole" (steps: List<Step>) {
   locks = Locks.open("state")
-  log = io.open_to_write(locks.create_log(1))
+  run = Run { number: 1, job: 0, began: Instant { boot: 0, nanos: 0 }, state: :lost }
+  log = io.open_to_write(locks.create_log(run.number))
   var display = Display.new(), unseen = "", expected = ""
   for at, step in steps {
     match step {
@@ -22,13 +24,13 @@ test "each line that's in the log at a look is shown once, and whole" (steps: Li
         unseen.clear()
       }
       :look => {
-        display.follow(locks, 1)
+        display.follow(locks, run)
         expected.add(replace(edit unseen, ""))
         expect Stdout.out == expected.bytes
       }
     }
   }
 
-  display.finish(locks, 1, :exited(0))
+  display.finish(locks, run, :exited(0))
   expect Stdout.out == (expected + unseen).bytes
 }

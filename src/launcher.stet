@@ -61,10 +61,10 @@ pub fn request_build(folder: Path, command: Words) -> Ending {
     view = locks.look()
     match view.standing(request) {
       :answered(number, ending) => {
-        display.finish(locks, number, ending)
+        display.finish(locks, view.record.run(number), ending)
         return ending
       }
-      :building(number) => display.follow(locks, number)
+      :building(number) => display.follow(locks, view.record.run(number))
       :uncovered => {
         if runner is some(child) {
           if Exec.has_ended(child) {

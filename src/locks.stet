@@ -106,7 +106,7 @@ pub fn Locks.look(self) -> View {
 // Only for the holder of the build lock.
 pub fn Locks.save(self, latest: Record) { @build.write_at(0, latest.encode()) }
 
-pub fn Locks.log_path(self, number: Int) -> Path { "{@folder}/build-{number}.log" }
+fn Locks.log_path(self, number: Int) -> Path { "{@folder}/build-{number}.log" }
 
 // Makes a new file, since a helper from before the record was last reset may still write to the
 // old.
@@ -114,6 +114,14 @@ pub fn Locks.create_log(self, number: Int) -> Path {
   @remove_log(number)
   _ = io.create_new(@log_path(number), none)
   @log_path(number)
+}
+
+// Fails if the record has been removed or replaced, since another's build could then have this
+// number.
+pub fn Locks.open_log(self, number: Int) -> io.File {
+  log = io.open(@log_path(number))
+  check_named(@build, "{@folder}/build.lock")
+  log
 }
 
 pub fn Locks.remove_log(self, number: Int) { io.remove(@log_path(number), durable: false) }

@@ -186,6 +186,10 @@ pub fn Record.unfinished(self) -> read Run? {
   if run.state is :running(_) { run } else { none }
 }
 
+pub fn Record.run(self, number: Int) -> read Run {
+  @runs.first_where(run => run.number == number) else panic("the number is from this record")
+}
+
 pub fn Record.next_number(self) -> Int {
   if @runs.last() is some(run) { run.number + 1 } else { 1 }
 }
