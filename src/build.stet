@@ -104,7 +104,12 @@ pub fn pass_gate(command: Words) -> u8 {
 }
 
 // Waits for the runner's word. The input ends without it if the runner dies.
-pub fn is_released() -> Bool { io.read_stdin() == go.bytes }
+pub fn is_released() -> Bool {
+  // Neither silence nor an error is taken for the word.
+  claim if succeeds and result { last io.read_stdin returned heard and heard.size > 0 }
+
+  io.read_stdin() == go.bytes
+}
 
 // Starts another copy of this program. It outlives this one, and has a session of its own, so that
 // a signal to this one's terminal or process group doesn't reach it.

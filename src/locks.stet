@@ -18,7 +18,12 @@ pub type Locks { folder: Path, build: io.File, next: io.File }
 // What a process can tell without taking a lock.
 pub data View { record: Record, is_watched: Bool }
 
-pub fn View.standing(self, request: Request) -> Standing { @record.standing(request, @is_watched) }
+pub fn View.standing(self, request: Request) -> Standing {
+  // Nobody waits on a build while the build lock is free, since its result would never come.
+  claim if result is :building(_) { @is_watched }
+
+  @record.standing(request, @is_watched)
+}
 
 // Creates the folder and the files if they're missing. Nothing is synced, here or later, since no
 // caller outlives a power cut.
@@ -32,8 +37,17 @@ pub fn Locks.open(folder: Path) -> Locks {
 }
 
 // These two return false if another process has the lock.
-pub fn Locks.try_take_build(self) -> Bool { try_lock(@build, 0) }
-pub fn Locks.try_take_next(self, job: Job) -> Bool { try_lock(@next, job) }
+pub fn Locks.try_take_build(self) -> Bool {
+  claim if succeeds and result { Disk.lock(_, 0, 1, :exclusive) returned :done }
+
+  try_lock(@build, 0)
+}
+
+pub fn Locks.try_take_next(self, job: Job) -> Bool {
+  claim if succeeds and result { Disk.lock(_, job, 1, :exclusive) returned :done }
+
+  try_lock(@next, job)
+}
 
 pub fn Locks.release_next(self, job: Job) {
   if Disk.lock(@next.handle, job, 1, :unlock) is :failed(reason) { fail @next.error(reason) }
@@ -104,7 +118,14 @@ pub fn Locks.look(self) -> View {
 }
 
 // Only for the holder of the build lock.
-pub fn Locks.save(self, latest: Record) { @build.write_at(0, latest.encode()) }
+pub fn Locks.save(self, latest: Record) {
+  // A write that failed is never taken for a saved record.
+  claim if succeeds {
+    last Record.encode(latest) returned contents and io.File.write_at(_, 0, contents) returned _
+  }
+
+  @build.write_at(0, latest.encode())
+}
 
 fn Locks.log_path(self, number: Int) -> Path { "{@folder}/build-{number}.log" }
 

@@ -59,6 +59,10 @@ fn perform(options: Options) -> u8 {
 }
 
 fn main() -> u8 {
+  // A failure of onebuild's own never passes for a success.
+  claim if perform called and result == 0 { perform returned 0 }
+  claim if last perform returned code { result == code }
+
   options = cli.read<Options>("onebuild") catch e { return cli.report(e) }
   perform(options) catch e { io.report(build.own_failure, "onebuild: {e}") }
 }
