@@ -1,10 +1,14 @@
 # Notes
 
 ## Open questions about the spec
+- **Does rule 2 have to survive the folder's removal?** The folder is in the project, where `git clean -fdx` removes it. Callers whose build has begun still get its result, though perhaps not its output, and those that are queued exit with 125. A newcomer makes new locks, so its build may overlap the old one. A default outside the project would make that rare, but containers and users that share a project would have to agree on it.
+- **Should a build that has lost its runner also lose its helpers?** Nobody sees how such a build ends, so what it leaves is left alone. If it was killed, as when `pkill -f` hits its runner too, its workers can overlap the next build. Killing the leftovers would stop most of that, and the helpers of a healthy build with it.
 - **May the folder hold more than the two files?** Launchers coordinate only through the two. Each recent build also has a log beside them, so that every caller can see its output. No decision depends on a log.
 - **How small does the record have to be?** No fixed size can keep rules 3 and 4, so it has the last 16 runs, and at most one more for each request that was still waiting when the last build began.
-- **When is a build over?** Nothing tells a helper from a straggler, so a build is over when its command's own process ends. A command has to wait for any work that counts as part of it.
-- **Which requests are the same?** Those with the same command and working folder. Others take turns and never share a result. Environment variables aren't compared, so a shared build has those of one of its callers.
+- **When is a build over?** Nothing tells a helper from a straggler, so a build is over when its command's own process ends. A command has to wait for any work that counts as part of it, even when it traps a signal and exits.
+- **Which requests are the same?** Those with the same command and working folder. Others take turns and never share a result. Environment variables aren't compared, so a shared build has those of one of its callers: `MODE=prod onebuild run make` can be handed the success of a `MODE=dev` build. Comparing them all would stop the folding for an editor that passes each saved file's name in one.
+- **Should a build that calls onebuild on its own folder be refused?** If it waits for that call, it hangs, and holds up every request until it's killed. Refusing would also turn away a watcher that a build has left behind.
+- **May a process stay behind to carry a build's output?** None does, so the output goes to a file, which `> /dev/stderr` or `> /dev/stdout` empties. Callers then follow it from the top, and may miss some lines or see some twice. `>&2` is fine. A pipe would lose nothing, but needs a reader for as long as any helper lives.
 
 ## Rules that must always hold
 1. I'm never handed the result of a build that began before I asked, or of another command.
@@ -16,13 +20,10 @@
 
 ## Other rules that a user would notice
 - Ctrl-C ends only that caller's wait. To stop a build, kill the process that `status` names.
-- There's no time limit, so a build that hangs holds up later requests. So does one that calls onebuild on the same folder and waits for it.
-- A request is safe from a kill of its launcher once that has printed anything. If the runners are killed too, before a build begins, that save waits for the next request.
+- There's no time limit, so a build that hangs holds up later requests. One that kills its own runner every time is rebuilt for as long as a caller waits.
+- A request is safe from a kill of its launcher once that has printed anything. If its runner, or the one that's starting its build, is killed too before that build begins, the save may wait for the next request.
 - A build has no terminal and no input. It gets its caller's variables, except those that begin with STET_. A script needs a #! line.
-- A build's output goes to a file, so writing to `/dev/stderr` or `/dev/stdout` with `>` empties it. Callers then follow it from the top, so they may miss some lines or see some twice. `>&2` is fine.
 - A killed build takes with it everything that it started, even a server that it meant to leave. A process that its user may not kill, as under sudo, is given up on after 5 seconds.
-- If a build is killed after its runner was, nobody stops its workers, and they count as helpers.
-- If the folder is removed, callers whose build has begun still get its result, though perhaps not its output, and those that are queued exit with 125. A newcomer makes new locks, so its build may overlap the old one.
-- A damaged record is replaced at the next build, and the numbering starts again. Callers who hadn't yet read their result get another build. Besides a power cut, a runner that's killed as it writes can do this, but only if the record has outgrown 4 KB, as with dozens of different commands at once.
+- A damaged record is replaced at the next build, and the numbering starts again. Callers who hadn't yet read their result get another build, and a build that had outlived its runner is no longer waited for. Besides a power cut, a runner that's killed or runs out of room as it writes can do this, but only if the record has outgrown 4 KB, as with dozens of different commands at once.
 - A caller that's suspended gets its own build's result and output, however many builds follow. That run stays in `status`, and its log in the folder, until the first build after the caller has gone.
 - All callers have to be on one machine, and in the same container if there is one.

@@ -23,7 +23,9 @@ A caller that had to wait sees this. The build's own output, both streams of it,
     built
     onebuild: build 2 succeeded
 
-The locks and logs are in ./.onebuild, or the folder that `--dir DIR` names before the command. All callers have to use the same folder. Keep it out of what your editor watches and what your build cleans.
+The locks and logs are in ./.onebuild, or the folder that `--dir DIR` names before the command. All callers have to use the same folder. Give it one of its own, since it overwrites build.lock, next.lock and build-N.log there. Keep it out of what your editor watches and what anything cleans: if it's removed during a build, the next one can overlap that build.
+
+Requests share a build if they have the same command and working folder, whatever their variables. So put a variable that matters in the command, as in `onebuild run env MODE=prod make`.
 
 | Exit code | Meaning |
 |-|-|
@@ -62,13 +64,13 @@ The proofs are about the steps that one process takes, whatever the others and t
 
 **Results** (rules 1 and 4 in NOTES.md)
 - A launcher's result is that of a recorded build, with the same hash of its command and folder, whose recorded start is after the launcher's arrival. Of those in the record, it's the first that has a result.
-- A runner records the ending that the system reported for its own build, and `run` exits with the code for the ending that its launcher found. Only a build that exited with 0 maps to 0.
+- A runner records the ending that the system reported for its own build, and `run` exits with the code for the ending that its launcher found. Only a build that exited with 0 maps to 0, and onebuild's own failures never do.
 - A launcher and a runner each mark their request before they look for its build. A runner drops a run only if it isn't among the last 16, and it found no mark for any request of this boot that's owed its result. If it finds no marks, it drops all but those 16.
 - A look asks about the build lock before it reads the record, and one bad read is never taken for damage.
 
 **No overlap** (rule 2)
-- A runner opens the gate only after it has taken build.lock, seen any unfinished build in the record end, then checked that the lock files are in place, and recorded the new build. The gate runs the command only after it's opened.
-- An error is never taken for having a lock, or for a build's process being gone.
+- A runner opens the gate only after it has taken build.lock, seen any unfinished build in the record end, then checked that the lock files are in place, and recorded the new build. The gate runs the command only after it has heard from its runner.
+- An error is never taken for having a lock, for a saved record, or for a build's process being gone.
 
 **One follow-up** (rule 3)
 - A runner builds at most once, only after taking next.lock, and only if the record that it read under build.lock has no result for its request.
@@ -81,7 +83,8 @@ The proofs are about the steps that one process takes, whatever the others and t
 **Only tested:**
 - That these steps add up to the rules when processes race and die, and that anyone's wait ever ends.
 - That different commands and folders get different hashes. A hash has 61 bits, so a collision is possible, though very unlikely.
-- That a request and its command reach the runner and the gate unchanged, and that each lock is taken on the right file.
+- That a request and its command reach the runner and the gate unchanged, and that each lock and mark is taken on the right file and kept for long enough.
+- That a killed build's workers are gone before the next build begins.
 - The check that a lock file is in place, the record's format, the output and `status`.
 - All that rests on Linux, such as the locks, the clock, what a child inherits and telling whether a process is alive.
 
