@@ -1,0 +1,58 @@
+#!/bin/sh
+# Cleaning the project takes nothing from onebuild.
+set -eu
+. "$(dirname "$0")/checks.sh"
+
+# Like git clean, this removes all but the source.
+cat > clean <<'END'
+for name in $(ls -A); do [ "$name" = page.md ] || rm -rf "$name"; done
+END
+
+# A build goes on until the file hold is gone, for a minute at most.
+cat > build <<'END'
+page=$(cat page.md)
+echo begin >> ../journal
+for _ in $(seq 3000); do [ -e ../hold ] || break; sleep 0.02; done
+echo "$page" > site
+echo end >> ../journal
+END
+
+top=$PWD
+trap 'rm -f "$top/hold"' EXIT
+mkdir project
+cd project
+callers=
+
+save() {
+  echo "save $1" > page.md
+  rm -f ../said
+  "$PROGRAM" run sh -c "$2" 2> ../said &
+  callers="$callers $!"
+  await test -s ../said
+}
+
+expect_two_builds() {
+  rm ../hold
+  for caller in $callers; do wait "$caller" || fail "a caller got $?"; done
+  expect_file ../journal "$(printf 'begin\nend\nbegin\nend')"
+  expect_file site "save $1"
+  callers=
+  rm ../journal
+}
+
+# It's cleaned during a build, with a caller queued.
+touch ../hold
+save 1 'sh ../build'
+await test -s ../journal
+save 2 'sh ../build'
+sh ../clean
+save 3 'sh ../build'
+expect_two_builds 3
+
+# The build itself begins by cleaning.
+touch ../hold
+for n in $(seq 12); do
+  save "$n" 'sh ../clean; sh ../build'
+  await test -s ../journal
+done
+expect_two_builds 12
