@@ -4,7 +4,7 @@ stet 55 sha384:26ddffcae810c9e652173bd82c143449b901fbec22662ef3d37be99e9c436ea6b
 limits src/main.stet
   may run anything
   may read ., /proc/sys/kernel/random/boot_id
-  may edit $--dir, .onebuild
+  may edit $--dir, /tmp/onebuild-*
 
 limits src/stress/main.stet
   may run anything

@@ -353,6 +353,28 @@ test "a write that stalls halfway doesn't make an answered request build again" 
   })
 }
 
+// Empties the working folder, and returns the names that were in it.
+fn clean_project() -> List<Text> {
+  main_host().run_function(() => {
+    names = io.list_names(".")
+    for name in names { io.remove_tree("./{name}") }
+    names
+  })
+}
+
+test "whenever the project is cleaned, nothing of onebuild's is in it, and no save is lost"
+    with scenarios {
+  with_machine(() => {
+    first = save()
+    queued = save()
+    wait(each(0s, build_time, 2 * build_time))
+    removed = clean_project()
+    last = save()
+    expect result_of(first) == 1 and result_of(queued) is 2 | 3 and result_of(last) == 3
+    expect removed == [] and clean_project() == []
+  })
+}
+
 test "a queued runner builds nothing under a lock that was removed" with scenarios {
   with_machine(() => {
     first = save()
