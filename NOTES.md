@@ -1,7 +1,6 @@
 # Notes
 
 ## Open questions about the spec
-- **Does rule 2 have to survive the folder's removal?** The folder is in the project, where `git clean -fdx` removes it. Callers whose build has begun still get its result, though perhaps not its output, and those that are queued exit with 125. A newcomer makes new locks, so its build may overlap the old one. A default outside the project would make that rare, but containers and users that share a project would have to agree on it.
 - **Should a build that has lost its runner also lose its helpers?** Nobody sees how such a build ends, so what it leaves is left alone. If it was killed, as when `pkill -f` hits its runner too, its workers can overlap the next build. Killing the leftovers would stop most of that, and the helpers of a healthy build with it.
 - **May the folder hold more than the two files?** Launchers coordinate only through the two. Each recent build also has a log beside them, so that every caller can see its output. No decision depends on a log.
 - **How small does the record have to be?** No fixed size can keep rules 3 and 4, so it has the last 16 runs, and at most one more for each request that was still waiting when the last build began.
@@ -17,8 +16,12 @@
 4. I exit with the result of the build that covered my request.
 5. A dead waiter or a lingering helper never holds up my request.
 6. My last save reaches the site, even if my launcher is killed while it waits.
+7. Two builds never overlap, and my queued save is built, whatever is cleaned out of my project.
 
 ## Other rules that a user would notice
+- The default folder is the same whatever the caller's variables, and by whichever path the working folder was reached, even after a rename. A working folder that's removed and made again is another one, though on an overlay file system it may inherit a removed one's list of runs. One that contains /tmp has its default under /var/tmp.
+- If /tmp/onebuild-UID is another user's, is open to others or isn't a folder, `run` and `status` fail with 125. onebuild never removes a default folder.
+- If the folder of locks itself is removed, callers whose build has begun still get its result, though perhaps not its output, and those that are queued exit with 125. A newcomer's build may overlap the old one.
 - Ctrl-C ends only that caller's wait. To stop a build, kill the process that `status` names.
 - There's no time limit, so a build that hangs holds up later requests. One that kills its own runner every time is rebuilt for as long as a caller waits.
 - A request is safe from a kill of its launcher once that has printed anything. If its runner, or the one that's starting its build, is killed too before that build begins, the save may wait for the next request.

@@ -23,7 +23,9 @@ A caller that had to wait sees this. The build's own output, both streams of it,
     built
     onebuild: build 2 succeeded
 
-The locks and logs are in ./.onebuild, or the folder that `--dir DIR` names before the command. All callers have to use the same folder. Give it one of its own, since it overwrites build.lock, next.lock and build-N.log there. Keep it out of what your editor watches and what anything cleans: if it's removed during a build, the next one can overlap that build.
+onebuild writes nothing in your project. Each user has a private folder of locks and logs for each working folder, under /tmp/onebuild-UID, and `status` says which on standard error. An old .onebuild is left alone.
+
+Users who share a project have to name a folder that they can all write, with `--dir DIR` before the command. So do callers in different working folders whose builds mustn't overlap. All callers have to use the same folder. Give it one of its own, since it overwrites build.lock, next.lock and build-N.log there. Keep it out of what your editor watches and what anything cleans: if it's removed during a build, the next one can overlap that build.
 
 Requests share a build if they have the same command and working folder, whatever their variables. So put a variable that matters in the command, as in `onebuild run env MODE=prod make`.
 

@@ -3,8 +3,8 @@ stet 55 sha384:26ddffcae810c9e652173bd82c143449b901fbec22662ef3d37be99e9c436ea6b
 // All that this program may access. If its code needs more, stet check says what to add.
 limits src/main.stet
   may run anything
-  may read ., /proc/sys/kernel/random/boot_id
-  may edit $--dir, /tmp/onebuild-*
+  may read ., /proc, /tmp
+  may edit $--dir, /tmp/onebuild-*, /var/tmp/onebuild-*
 
 limits src/stress/main.stet
   may run anything

@@ -8,7 +8,7 @@ type Step = print(Padding) | empty_log | look
 type Padding = Int where 0 <= it <= 10_000
 
 test "each line that's in the log at a look is shown once, and whole" (steps: List<Step>) {
-  locks = Locks.open("state")
+  locks = Locks.open(".")
   run = Run { number: 1, job: 0, began: Instant { boot: 0, nanos: 0 }, state: :lost }
   log = io.open_to_write(locks.create_log(run.number))
   var display = Display.new(), unseen = "", expected = ""

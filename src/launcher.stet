@@ -8,6 +8,7 @@ import ./build { Words }
 import ./display { Display }
 import ./locks { Locks, View }
 import ./machine
+import ./place { Place }
 import ./record { Ending, Request }
 
 // A launcher looks often at first, so that a quick build is quickly answered.
@@ -15,7 +16,7 @@ const first_interval = 2ms
 const longest_interval = 50ms
 
 // Returns how the build that covered this request ended.
-pub fn request_build(folder: Path, command: Words) -> Ending {
+pub fn request_build(dir: Path?, command: Words) -> Ending {
   // The result is that of a recorded build of this command, which began after this call did.
   claim if succeeds {
     last machine.now returned arrived
@@ -54,7 +55,9 @@ pub fn request_build(folder: Path, command: Words) -> Ending {
   claim never uses Disk.write_at
 
   request = Request { arrived: machine.now(), job: machine.job_of(command) }
-  locks = Locks.open(folder)
+  place = Place.choose(dir)
+  place.make()
+  locks = Locks.open(place.folder)
   locks.mark(request)
   var display = Display.new(), runner: exec.ChildId? = none, interval = first_interval
   loop {
@@ -73,7 +76,7 @@ pub fn request_build(folder: Path, command: Words) -> Ending {
           }
         } else {
           locks.check_in_place()
-          runner = start_runner(folder, request, command)
+          runner = start_runner(place.folder, request, command)
         }
 
         // This comes last, so a launcher that has said anything can be killed at no loss.

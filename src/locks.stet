@@ -25,10 +25,9 @@ pub fn View.standing(self, request: Request) -> Standing {
   @record.standing(request, @is_watched)
 }
 
-// Creates the folder and the files if they're missing. Nothing is synced, here or later, since no
-// caller outlives a power cut.
+// Creates the files if they're missing, but not the folder, which may have to be private. Nothing
+// is synced, here or later, since no caller outlives a power cut.
 pub fn Locks.open(folder: Path) -> Locks {
-  io.make_folders(folder, durable: false)
   Locks {
     folder,
     build: io.open_to_write("{folder}/build.lock", durable: false),

@@ -4,8 +4,8 @@ import ./record { BuildProcess, Instant, Run }
 with Fs, Disk, FileInfo, FileControl = FakeDisk.new()
 
 test "the build lock has one holder, until that holder is gone" {
-  first = Locks.open("state")
-  second = Locks.open("state")
+  first = Locks.open(".")
+  second = Locks.open(".")
   expect not second.is_build_taken()
   expect first.try_take_build()
   expect second.is_build_taken() and not second.try_take_build()
@@ -14,8 +14,8 @@ test "the build lock has one holder, until that holder is gone" {
 }
 
 test "each job has a next lock of its own" {
-  first = Locks.open("state")
-  second = Locks.open("state")
+  first = Locks.open(".")
+  second = Locks.open(".")
   last_job = record.job_count - 1
   expect not second.is_any_next_taken()
   expect first.try_take_next(0)
@@ -28,7 +28,7 @@ test "each job has a next lock of its own" {
 
 test "a mark is seen by just the audiences that it's in, until its last holder is gone" {
   job = each(0, record.job_count - 1)
-  (launcher, runner, builder) = (Locks.open("state"), Locks.open("state"), Locks.open("state"))
+  (launcher, runner, builder) = (Locks.open("."), Locks.open("."), Locks.open("."))
   waiting = Request { job, arrived: Instant { boot: 0, nanos: 100 } }
   launcher.mark(waiting)
   runner.mark(waiting)
@@ -47,16 +47,16 @@ test "a mark is seen by just the audiences that it's in, until its last holder i
 }
 
 test "a mark holds nobody up" (waiting: Request, job: Job) {
-  (launcher, runner) = (Locks.open("state"), Locks.open("state"))
+  (launcher, runner) = (Locks.open("."), Locks.open("."))
   launcher.mark(waiting)
   expect not runner.is_any_next_taken() and not runner.is_build_taken()
   expect runner.try_take_next(job) and runner.try_take_build()
-  Locks.open("state").mark(waiting)
+  Locks.open(".").mark(waiting)
 }
 
 test "a saved record is seen by others, and so is damage" {
-  writer = Locks.open("state")
-  reader = Locks.open("state")
+  writer = Locks.open(".")
+  reader = Locks.open(".")
   expect reader.load() == Record.new()
 
   var saved = Record.new()
@@ -64,22 +64,22 @@ test "a saved record is seen by others, and so is damage" {
   writer.save(saved)
   expect reader.load() == saved
 
-  io.open_to_write("state/build.lock").write_at(9, "???")
+  io.open_to_write("./build.lock").write_at(9, "???")
   expect reader.load() is none
 }
 
 test "a lock file that's removed or replaced is noticed" {
-  locks = Locks.open("state")
+  locks = Locks.open(".")
   locks.check_in_place()
   name = each("build.lock", "next.lock")
-  io.remove("state/{name}")
+  io.remove("./{name}")
   expect locks.check_in_place() fails io.Error { reason: :missing, .. }
-  _ = Locks.open("state")
+  _ = Locks.open(".")
   expect locks.check_in_place() fails io.Error { reason: :changed, .. }
 }
 
 test "a helper that still has an old log can't write in the new one of that number" {
-  locks = Locks.open("state")
+  locks = Locks.open(".")
   helper = io.open_to_write(locks.create_log(1))
   log = locks.create_log(1)
   helper.add("left over")
@@ -101,7 +101,7 @@ fn record_in_mid_build() -> Record {
 type Writer { locks: Locks?, versions: List<List<u8>> }
 
 fn Writer.new(first: [u8], take versions: List<List<u8>>) -> Writer {
-  locks = Locks.open("state")
+  locks = Locks.open(".")
   expect locks.try_take_build()
   locks.build.write_at(0, first)
   Writer { locks, versions }
@@ -164,7 +164,7 @@ test "a build that ends during a look isn't taken for one whose runner died" {
   var latest = record_in_mid_build()
   during = latest.encode()
   latest.finish(:exited(3))
-  reader = Locks.open("state")
+  reader = Locks.open(".")
   view = with Disk = Writer.new(during, [latest.encode()]) { reader.look() }
   expect view.standing(request) == :answered(1, :exited(3))
 }
@@ -177,7 +177,7 @@ test "reads that overlap writes aren't taken for damage, however many there are"
     contents
   })
 
-  reader = Locks.open("state")
+  reader = Locks.open(".")
   loaded = with Disk = Writer.new(torn[0], copy torn[1..] + [whole]) { reader.load() }
   expect loaded == record_in_mid_build()
 }

@@ -3,6 +3,7 @@ import io
 import system
 import ./build { Words }
 import ./launcher
+import ./place { Place }
 import ./record { Instant, Job, Request }
 import ./runner
 import ./status
@@ -12,7 +13,7 @@ claim never uses build.Build.release except [runner.run_next]
 
 // Folds a burst of rebuild requests into one run and at most one follow-up.
 data Options {
-  dir: cli.File?,  // the folder for the locks and logs (default: .onebuild)
+  dir: cli.File?,  // the folder for the locks and logs (default: one outside the project)
   action: Action,
 }
 
@@ -42,16 +43,17 @@ fn perform(options: Options) -> u8 {
     last launcher.request_build returned ending and result == ending.exit_code()
   }
 
-  folder: Path = if options.dir is some(dir) { dir.path() } else { ".onebuild" }
+  dir = options.dir?.path()
   match options.action {
-    :run(program, arguments) =>
-      launcher.request_build(folder, words(program, arguments)).exit_code()
+    :run(program, arguments) => launcher.request_build(dir, words(program, arguments)).exit_code()
     :status => {
-      io.write_stdout(status.report(folder))
+      place = Place.choose(dir)
+      io.print_error("onebuild: locks and logs are in {place.folder}")
+      io.write_stdout(status.report(place))
       0
     }
     :runner(program, arguments, ticket) => {
-      runner.serve(folder, ticket.request(), words(program, arguments))
+      runner.serve(Place.choose(dir).folder, ticket.request(), words(program, arguments))
       0
     }
     :gate(program, arguments) => build.pass_gate(words(program, arguments))

@@ -1,4 +1,5 @@
 // These tests run real launchers and runners on a simulated machine. Only the command is pretend.
+import exec
 import io
 import sim
 import tasks
@@ -74,6 +75,13 @@ fn save(arguments: Str = "run make") -> HostProcess {
   caller
 }
 
+// Only for code that runs on the simulated machine.
+fn state_folder() -> Path { Place.choose(none).folder }
+
+fn state_file(name: Str) -> Text {
+  main_host().run_function(() => exec.path_argument("{state_folder()}/{name}"))
+}
+
 fn result_of(caller: HostProcess) -> Int? { caller.wait_for_exit(1m) }
 
 test "each request that comes alone gets a build of its own" with scenarios {
@@ -123,7 +131,7 @@ test "only the runs in the record keep their logs" with scenarios {
   with_machine(() => {
     for _ in 0..18 { _ = result_of(save()) }
     for number in 1..=18 {
-      expect (read_file(".onebuild/build-{number}.log") is not none) == (number > 2)
+      expect (read_file(state_file("build-{number}.log")) is not none) == (number > 2)
     }
   })
 }
@@ -168,7 +176,7 @@ test "forty commands at once are each built once, and each caller sees its own" 
 fn logs() -> List<Int> {
   List
     .filled_by(Site.builds().size, at => at + 1)
-    .filter(number => read_file(".onebuild/build-{number}.log") is not none)
+    .filter(number => read_file(state_file("build-{number}.log")) is not none)
 }
 
 test "a suspended caller's run is kept until it's gone, and no others are" with scenarios {
@@ -208,7 +216,7 @@ test "a runner that's slow to look doesn't build a second time" with scenarios {
 fn build_and_reboot() {
   expect result_of(save()) == 1
   main_host().run_function(() => {
-    files = locks.Locks.open(".onebuild")
+    files = locks.Locks.open(state_folder())
     var run = copy files.look().record.runs[0], forged = record.Record.new()
     run.began.nanos = Int.max_value()
     forged.begin(run)
@@ -303,7 +311,7 @@ test "a process from another boot, or with a reused ID, isn't waited for" with s
     first.signal(:kill)
     kill_process(first_runner)
     main_host().run_function(() => {
-      files = locks.Locks.open(".onebuild")
+      files = locks.Locks.open(state_folder())
       var forged = record.Record.new()
       var run = copy (files.look().record.unfinished() else panic("a build is going"))
       :running(process) = run.state else panic("it's unfinished")
@@ -327,7 +335,7 @@ test "a process from another boot, or with a reused ID, isn't waited for" with s
 test "a damaged record is replaced" with scenarios {
   with_machine(() => {
     expect result_of(save()) == 1
-    write_file(".onebuild/build.lock", "what a power cut left")
+    write_file(state_file("build.lock"), "what a power cut left")
     expect result_of(save()) == 2 and result_of(save()) == 3
   })
 }
@@ -338,10 +346,10 @@ test "a write that stalls halfway doesn't make an answered request build again" 
     caller.signal(:stop)
     wait(2 * build_time)
     main_host().run_function(() => {
-      writer = locks.Locks.open(".onebuild")
+      writer = locks.Locks.open(state_folder())
       expect writer.try_take_build()
       whole = writer.load() else panic("the record is whole")
-      io.open_to_write(".onebuild/build.lock").write_at(9, "???")
+      io.open_to_write("{state_folder()}/build.lock").write_at(9, "???")
       caller.signal(:cont)
       wait(200ms)
       writer.save(whole)
@@ -365,6 +373,7 @@ fn clean_project() -> List<Text> {
 test "whenever the project is cleaned, nothing of onebuild's is in it, and no save is lost"
     with scenarios {
   with_machine(() => {
+    _ = clean_project()  // The simulation begins with a folder in it.
     first = save()
     queued = save()
     wait(each(0s, build_time, 2 * build_time))
@@ -387,9 +396,9 @@ test "a queued runner builds nothing under a lock that was removed" with scenari
       wait(50ms)
     }
 
-    remove_file(".onebuild/{each("build.lock", "next.lock")}")
+    remove_file(state_file(each("build.lock", "next.lock")))
     if each(false, true) {
-      main_host().run_function(() => { _ = locks.Locks.open(".onebuild") })
+      main_host().run_function(() => { _ = locks.Locks.open(state_folder()) })
     }
 
     expect result_of(second) == 125
@@ -405,7 +414,7 @@ test "a suspended caller isn't shown a newcomer's output once the folder is remo
     suspended = save()
     suspended.signal(:stop)
     wait(3 * build_time)
-    main_host().run_function(() => io.remove_tree(".onebuild"))
+    main_host().run_function(() => io.remove_tree(state_folder()))
     for _ in 0..2 { _ = result_of(save("run make docs")) }
     suspended.signal(:cont)
     expect result_of(suspended) == 2
@@ -425,9 +434,9 @@ test "however the numbering starts again, a caller's output goes with its result
     wait(3 * build_time)
     reset = each(Reset.all)
     main_host().run_function(() => match reset {
-      :remove_folder => io.remove_tree(".onebuild")
-      :remove_record => io.remove(".onebuild/build.lock")
-      :damage_record => io.open_to_write(".onebuild/build.lock").write_at(9, "???")
+      :remove_folder => io.remove_tree(state_folder())
+      :remove_record => io.remove("{state_folder()}/build.lock")
+      :damage_record => io.open_to_write("{state_folder()}/build.lock").write_at(9, "???")
     })
 
     command = each("run make", "run make docs")
@@ -446,7 +455,7 @@ test "however the numbering starts again, a caller's output goes with its result
 test "a launcher whose locks were removed doesn't replace its runner" with scenarios {
   with_machine(() => {
     callers = [save(), save()]
-    remove_file(".onebuild/build.lock")
+    remove_file(state_file("build.lock"))
     kill_process(second_runner)
     expect callers.map(caller => result_of(caller)) == [1, 125]
     expect Site.builds() == [1]
@@ -515,8 +524,32 @@ fn status_lines() -> List<Text> {
 
 test "status creates nothing" with scenarios {
   with_machine(() => {
+    _ = clean_project()
     expect status_lines() == ["no builds yet"]
-    expect read_file(".onebuild/build.lock") is none
+    expect main_host().run_function(() => io.list_names(".") + io.list_names("/tmp")) == []
+  })
+}
+
+test "status says where the locks and logs are" with scenarios {
+  with_machine(() => {
+    _ = result_of(save())
+    folder = main_host().run_function(() => exec.path_argument(state_folder()))
+    expect run_command("status").stderr == "onebuild: locks and logs are in {folder}\n"
+    expect run_command("--dir locks status") == scenarios.CommandResult {
+      stdout: "no builds yet\n",
+      stderr: "onebuild: locks and logs are in locks\n",
+    }
+  })
+}
+
+test "an old .onebuild is left alone, and used only if it's named" with scenarios {
+  with_machine(() => {
+    expect result_of(save("--dir .onebuild run make")) == 1
+    before = scenarios.read_file_bytes(".onebuild/build.lock")
+    expect status_lines() == ["no builds yet"]
+    expect result_of(save()) == 2
+    expect scenarios.read_file_bytes(".onebuild/build.lock") == before
+    expect run_command("--dir .onebuild status").stdout.starts_with("build 1 ")
   })
 }
 
@@ -533,7 +566,7 @@ test "status lists the recent builds and the follow-up" with scenarios {
     expect status_lines()
       == ["build 1 failed with exit code 1: make", "build 2 failed with exit code 2: make docs"]
 
-    write_file(".onebuild/build.lock", "what a power cut left")
+    write_file(state_file("build.lock"), "what a power cut left")
     expect status_lines() == ["the record is damaged, and the next build will replace it"]
   })
 }

@@ -1,15 +1,15 @@
 // The record of recent runs, as a table for people.
 import io
 import printf
-import system
 import time
 import ./locks { Locks }
 import ./machine
+import ./place { Place }
 import ./record { Run }
 
-pub fn report(folder: Path) -> Text {
-  if not io.exists("{folder}/build.lock") { return "no builds yet\n" }
-  locks = Locks.open(folder)
+pub fn report(place: Place) -> Text {
+  if not place.exists() or not io.exists("{place.folder}/build.lock") { return "no builds yet\n" }
+  locks = Locks.open(place.folder)
   is_watched = locks.is_build_taken()
   record = locks.load() else return "the record is damaged, and the next build will replace it\n"
   var text = ""

@@ -28,3 +28,7 @@ await() {
 }
 
 has_child() { grep -qs "^PPid:.$1\$" /proc/[0-9]*/status; }
+
+# The default folder for the locks and logs of the working folder.
+state_folder() { "$PROGRAM" status 2>&1 > /dev/null | sed -n 's/^onebuild: locks and logs are in //p'; }
+remove_state() { rm -r "$(state_folder)"; }

@@ -56,3 +56,26 @@ for n in $(seq 12); do
   await test -s ../journal
 done
 expect_two_builds 12
+
+# The folder is private, and goes by the working folder alone, however that was reached.
+state=$(state_folder)
+[ "$(stat -c %a:%u "$state")" = "700:$(id -u)" ] || fail "$state isn't private"
+expect_state() { [ "$(state_folder)" = "$state" ] || fail "the folder changed with $1"; }
+(export HOME="$top" TMPDIR="$top" XDG_RUNTIME_DIR="$top" USER=x PWD=/ && expect_state "the variables")
+ln -s project ../link
+(cd ../link && expect_state "a link")
+mv ../project ../renamed
+expect_state "a new name"
+
+# Another working folder has another, even if it has the path and the inode of one that was removed.
+cd "$top"
+rm -r renamed
+mkdir renamed
+cd renamed
+if [ "$(stat -f -c %T .)" != overlayfs ] && [ "$(stat -c %W .)" != 0 ]; then
+  [ "$(state_folder)" != "$state" ] || fail "a new project got the folder of a removed one"
+fi
+rm -r "$state"
+
+# Even a project that is /tmp has it outside.
+case $(cd /tmp && state_folder) in /var/tmp/*) ;; *) fail "the folder for /tmp is inside it" ;; esac

@@ -44,16 +44,18 @@ expect_results() {
 kill -STOP $suspended
 rm hold
 expect_results $awake
-[ "$(wc -c < .onebuild/build.lock)" -gt 4096 ] || fail "the record should have outgrown a page"
+[ "$(wc -c < "$(state_folder)/build.lock")" -gt 4096 ] || fail "the record should have outgrown a page"
 kill -CONT $suspended
 suspended=
 expect_results $late
 
 # Once the last runner has gone, a build trims the record and the logs.
-is_trimmed() { "$PROGRAM" run true 2> err && [ "$("$PROGRAM" status | wc -l)" = 16 ]; }
+is_trimmed() { "$PROGRAM" run true 2> err && [ "$("$PROGRAM" status 2> err | wc -l)" = 16 ]; }
 await is_trimmed
-[ "$(ls .onebuild/*.log | wc -l)" = 16 ] || fail "the logs weren't trimmed"
+[ "$(ls "$(state_folder)"/*.log | wc -l)" = 16 ] || fail "the logs weren't trimmed"
 
 # No command ran twice.
 sort -n journal > ran
 expect_file ran "$commands"
+
+remove_state

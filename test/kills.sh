@@ -85,3 +85,5 @@ await grep -q end journal
 timeout 30 sh -c '"$PROGRAM" run sh -c "sleep 60 & echo \$! > helper" 2>&1 | cat'
 expect_exit 0 timeout 30 "$PROGRAM" run true
 kill "$(cat helper)" || fail "the helper should have been left alone"
+
+remove_state

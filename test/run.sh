@@ -39,5 +39,7 @@ expect_exit 125 "$PROGRAM" --dir broken run true
 [ -s err ] || fail "no reason was given"
 
 # A build that removes the folder is still answered, and only runs once.
-expect_exit 0 "$PROGRAM" run sh -c 'echo built >> count; rm -r .onebuild'
+expect_exit 0 "$PROGRAM" --dir doomed run sh -c 'echo built >> count; rm -r doomed'
 expect_file count built
+
+remove_state

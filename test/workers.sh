@@ -72,3 +72,5 @@ done
 # A build that stops a server of its own sees it go.
 expect_exit 0 "$PROGRAM" run timeout 30 sh -c \
   'server=$(sleep 60 > /dev/null & echo $!); kill $server; while kill -0 $server; do sleep 0.02; done'
+
+remove_state
