@@ -71,6 +71,12 @@ rm hold
 sleep 0.5
 expect_file journal begin
 
+# So does one that's killed with its runner, before the next build begins.
+expect_exit 0 "$PROGRAM" run sh -c 'if [ ! -e tried ]; then
+  touch tried; (sleep 1; echo old > site) & kill -9 $PPID $$
+fi; echo new > site; sleep 2; cat site'
+expect_file out new
+
 # A killed launcher's pipes close at once, though its runner and its build go on.
 start_case
 { sh -c 'echo $$ > launcher; exec "$PROGRAM" run sh build' 2>&1 | cat; touch closed; } > seen &
