@@ -1,6 +1,6 @@
 #!/bin/sh
-# Wherever a build puts a process, it's gone before the next build if the build was killed, and it's
-# left alone if the build exited.
+# Wherever a build puts a process, it's gone before the next build if the build was killed or nobody
+# saw how it ended, and it's left alone if the build was seen to exit.
 set -eu
 . "$(dirname "$0")/checks.sh"
 
@@ -14,6 +14,10 @@ END
 # The worker has the lock on the file busy for as long as it exists.
 echo 'exec 9> busy; flock 9; . ./work' > worker
 echo 'head -c 1 > /dev/null; . ./work' > slow-reader
+cat > hopper <<'END'
+[ $# = 1 ] || { exec 9> busy; flock 9; touch working; set 50000; }
+if [ -e hold -a "$1" -gt 0 ]; then sh hopper $(($1 - 1)) & fi
+END
 
 trap 'rm -f hold' EXIT
 failures=0
@@ -27,8 +31,8 @@ report() {
 start_builds() {
   rm -f working
   touch hold stay
-  "$PROGRAM" run sh -c "echo \$\$ > leader; $1 & while [ -e stay -a -e hold ]; do sleep 0.02; done" \
-    2> first.err &
+  "$PROGRAM" run sh -c "echo \$\$ > leader; echo \$PPID > runner; $1 &
+    while [ -e stay -a -e hold ]; do sleep 0.02; done" 2> first.err &
   first=$!
   await test -e working
   rm -f second.err
@@ -43,6 +47,8 @@ end_worker() {
 }
 
 # The ways are a plain child, a group or a session of its own, an orphan, and all of those at once.
+# The next have nothing left of the build's variables or streams, have set limits of their own, keep
+# changing their process ID, and are another folder's build.
 # In the last, dd has much memory to give back before it lets go of the lock, so it's slow to die.
 for way in \
   'sh worker' \
@@ -50,6 +56,12 @@ for way in \
   'setsid -w sh worker' \
   '(sh worker &)' \
   '(setsid sh -c "timeout 60 setsid -f sh worker; true" &)' \
+  'env -i PATH="$PATH" setsid -f sh worker > /dev/null 2>&1' \
+  '(ulimit -f 1000; setsid -f sh worker)' \
+  '(ulimit -d 1000000; setsid -f sh worker)' \
+  '( (ulimit -f 1000; ulimit -d 1000000; sh worker); true)' \
+  'sh hopper' \
+  '(mkdir -p "other-$$"; "$PROGRAM" --dir "other-$$" run sh worker)' \
   '(flock 9; dd if=/dev/zero bs=256M count=1 | sh slow-reader 9>&-) 9> busy'
 do
   for signal in 9 15; do
@@ -57,6 +69,15 @@ do
     kill -$signal "$(cat leader)"
     expect_exit $((128 + signal)) wait $first
     wait $second || report "a worker outlived a build that got signal $signal: $way"
+    end_worker
+  done
+
+  # The launcher goes too, or it would ask for the same build again.
+  for ending in 'kill -9 $(cat leader)' 'rm stay'; do
+    start_builds "$way"
+    kill -9 $first "$(cat runner)"
+    eval "$ending"
+    wait $second || report "a worker outlived a build that nobody saw end by $ending: $way"
     end_worker
   done
 
