@@ -56,9 +56,15 @@ The runner that holds next.lock waits for build.lock, and starts the build's pro
 |-|-|
 | a launcher is killed or suspended | Its runner carries on, so its save is still built and others get their result |
 | a waiting runner is killed | The kernel frees its lock, and its launcher starts another |
-| the runner of a build is killed | The build goes on, and the next runner waits for the recorded process. Its result is lost, so its callers share another build |
+| the runner of a build is killed | The build goes on, and the next runner waits for the recorded process. It then kills all that the build left, helpers included, and waits until that's gone. The result is lost, so the build's callers share another |
 | a build leaves a helper | The helper has neither lock, nor any caller's pipe, and is left alone |
 | a build is killed | Its runner kills all that it started and waits until that's gone, and its callers get 128 + N |
+
+What a lost build left is found by its *tag*, which every process inherits: soft limits on file size and data size that are over 2^61 bytes, and so never reached. `ulimit -f` and `ulimit -d` show them. Changing sessions, clearing variables or closing streams doesn't shed a tag, and a process without one is still found if its parent is. These can't be found:
+- An orphan that has had both limits set anew, as `ulimit -f N; ulimit -d N`, `su` and `sudo` can do. If the caller has already set both, the build has no tag, and nothing of it is found.
+- An orphan of a build that's nested two or more folders deep in the lost one.
+- What a service such as systemd, Docker or a running tmux started at the build's request.
+- A process that /proc hides from the next caller's user.
 
 ## What's proved and what's tested
 

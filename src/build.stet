@@ -11,6 +11,7 @@ import net
 import system
 import tasks
 import unix
+import ./lineage
 import ./record { BuildProcess, Ending, Pid, SignalNumber }
 
 // As with env and timeout, these exit codes aren't the command's own.
@@ -96,7 +97,11 @@ fn reap_orphans() {
 pub fn pass_gate(command: Words) -> u8 {
   claim before exec.replace(_, _) { is_released returned true }
 
+  // The command starts nothing that isn't tagged as this build's.
+  claim before exec.replace(_, _) { lineage.begin returned _ }
+
   if not is_released() { return own_failure }
+  lineage.begin()
   program = command[0]
   reason = exec.replace(exec.any_program(program, command[1..]), exec.Start { input: :discard })
   code = if reason is :missing { not_found } else { cannot_run }

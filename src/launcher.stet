@@ -6,10 +6,11 @@ import net
 import system
 import ./build { Words }
 import ./display { Display }
+import ./lineage
 import ./locks { Locks, View }
 import ./machine
 import ./place { Place }
-import ./record { Ending, Request }
+import ./record { Ending, Record, Request }
 
 // A launcher looks often at first, so that a quick build is quickly answered.
 const first_interval = 2ms
@@ -59,6 +60,7 @@ pub fn request_build(dir: Path?, command: Words) -> Ending {
   place.make()
   locks = Locks.open(place.folder)
   locks.mark(request)
+  check_ancestry(locks.look().record, request.arrived.boot)
   var display = Display.new(), runner: exec.ChildId? = none, interval = first_interval
   loop {
     view = locks.look()
@@ -89,6 +91,13 @@ pub fn request_build(dir: Path?, command: Words) -> Ending {
     machine.pause(interval)
     interval = min(interval + interval / 4, longest_interval)
   }
+}
+
+// A lost build's helper is killed before the next build, but its request mustn't be.
+fn check_ancestry(latest: Record, boot: u64) {
+  run = latest.unfinished() else return
+  process = run.process_in(boot) else return
+  if lineage.is_below(process) { lineage.leave() }
 }
 
 // A runner gets none of the caller's streams, which it would keep open if the launcher died.

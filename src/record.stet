@@ -92,6 +92,12 @@ fn Run.covers(self, request: Request) -> Bool {
     and @began.nanos > request.arrived.nanos
 }
 
+// The process of an unfinished run, alive or not. Returns none if it's from another boot, when its
+// numbers meant another process.
+pub fn Run.process_in(self, boot: u64) -> BuildProcess? {
+  if @state is :running(process) and @began.boot == boot { process } else { none }
+}
+
 // The claims' own wording of `covers`. Keep the two apart, so that one slip can't change both.
 pub spec fn is_fresh(run: Run, request: Request) -> Bool {
   is_stale = run.began.boot != request.arrived.boot or run.began.nanos <= request.arrived.nanos

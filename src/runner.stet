@@ -3,6 +3,7 @@
 // anyone up.
 import system
 import ./build { Build, Words }
+import ./lineage
 import ./locks { Locks, View }
 import ./machine
 import ./record {
@@ -58,6 +59,24 @@ fn run_next(locks: Locks, request: Request, command: Words) {
       })
   }
 
+  // Nor before what that one left has been stopped, which is done only once it has ended, and
+  // never after a reboot.
+  claim before Build.release(_) {
+    last Locks.load returned loaded
+      and (if loaded is some(found)
+          and found.unfinished() is some(orphan)
+          and orphan.state is :running(process)
+          and orphan.began.boot == request.arrived.boot {
+            lineage.stop_leftovers(process) returned _
+          })
+  }
+
+  claim before lineage.stop_leftovers(process) {
+    last machine.is_still_going(orphan) returned false
+      and orphan.state == :running(process)
+      and orphan.began.boot == request.arrived.boot
+  }
+
   // No build is made for a request that has its result already.
   claim before Build.release(_) {
     last Locks.load returned loaded and not has_result(loaded, request)
@@ -67,6 +86,7 @@ fn run_next(locks: Locks, request: Request, command: Words) {
   claim before Build.release(_) { Locks.check_in_place returned _ }
   claim before Locks.try_take_build(_) { Locks.check_in_place never called }
   claim before machine.is_still_going(_) { Locks.check_in_place never called }
+  claim before lineage.stop_leftovers(_) { Locks.check_in_place never called }
 
   // A run leaves the record only by way of make_room.
   claim never uses Record.forget except [make_room]
@@ -124,6 +144,9 @@ fn run_next(locks: Locks, request: Request, command: Words) {
   // The lock was free, so an unfinished run is one whose runner died. Its build may still be going.
   if record.unfinished() is some(orphan) {
     while machine.is_still_going(orphan) { machine.pause(poll_interval) }
+
+    // Nobody saw how it ended, so it may have been killed, and what it left may be its workers.
+    if orphan.process_in(request.arrived.boot) is some(process) { lineage.stop_leftovers(process) }
     record.finish(none)
   }
 

@@ -48,7 +48,7 @@ end_worker() {
 
 # The ways are a plain child, a group or a session of its own, an orphan, and all of those at once.
 # The next have nothing left of the build's variables or streams, have set limits of their own, keep
-# changing their process ID, and are another folder's build.
+# changing their process ID, and are another folder's build or its helper.
 # In the last, dd has much memory to give back before it lets go of the lock, so it's slow to die.
 for way in \
   'sh worker' \
@@ -61,7 +61,8 @@ for way in \
   '(ulimit -d 1000000; setsid -f sh worker)' \
   '( (ulimit -f 1000; ulimit -d 1000000; sh worker); true)' \
   'sh hopper' \
-  '(mkdir -p "other-$$"; "$PROGRAM" --dir "other-$$" run sh worker)' \
+  '("$PROGRAM" --dir "other-$$" run sh worker)' \
+  '("$PROGRAM" --dir "other-$$" run setsid -f sh worker)' \
   '(flock 9; dd if=/dev/zero bs=256M count=1 | sh slow-reader 9>&-) 9> busy'
 do
   for signal in 9 15; do

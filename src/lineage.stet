@@ -1,0 +1,198 @@
+// Which processes descend from a build, even once its runner and its own process are gone.
+//
+// A build carries a tag, which is a soft resource limit that's too large ever to be reached. Every
+// process inherits its limits, whatever it does to its session, variables and streams, and /proc
+// shows them. A variable could be cleared, or copied to a stranger, and a session's ID gets reused.
+import error
+import io
+import unix
+import ./build
+import ./machine
+import ./record { BuildProcess, Pid }
+
+type Tag = Int where no_build <= it < unix.unlimited
+
+// The tag of a process that has left the build that it descends from.
+const no_build = 1 << 61
+
+// Linux has no process ID this large. That leaves room in a tag for 174 years of start times.
+const pid_limit = 1 << 22
+const start_time_limit = 1 << 39
+
+// How long to wait for a process that this user may not kill.
+const patience = 5s
+const poll_interval = 5ms
+
+// The limits that carry tags, and their rows in /proc. There are two so that a build can set one.
+table Carrier | resource: unix.Resource | row: Str {
+  file_size   | :file_size              | "Max file size"
+  data_size   | :heap                   | "Max data size"
+}
+
+// What one look at a process showed.
+data Sighting { pid: Pid, start_time: Int, parent: Int, tags: List<Tag> }
+
+fn tag_of(process: BuildProcess) -> Tag {
+  no_build + process.start_time.floor_mod(start_time_limit) * pid_limit + process.pid % pid_limit
+}
+
+// No two builds of one boot have the same tag, however far apart they are.
+pub proof fn tags_differ(a: BuildProcess, b: BuildProcess) {
+  require a.pid < pid_limit, 0 <= a.start_time < start_time_limit
+  require b.pid < pid_limit, 0 <= b.start_time < start_time_limit
+  claim tag_of(a) != no_build
+  claim if tag_of(a) == tag_of(b) { a == b }
+}
+
+// For a build's own process. If another folder's build asked for this one, it keeps that tag too.
+pub fn begin() {
+  me = sight(Process.pid()) else fail error.other("can't look at the build's process")
+  own = tag_of(BuildProcess { pid: me.pid, start_time: me.start_time })
+  set_tags(own, if me.tags.first() is some(outer) and outer != no_build { outer } else { own })
+}
+
+// From now on, neither this process nor those that it starts are killed with a lost build.
+pub fn leave() { set_tags(no_build, no_build) }
+
+// The first limit that's free gets `own`. One that the user has set is left as it is.
+fn set_tags(own: Tag, outer: Tag) {
+  // No limit that could be reached is ever set or lifted.
+  claim before ProcessControl.set_resource_limit(resource, soft, hard) {
+    soft >= no_build
+      and last Process.resource_limit(resource) returned :ok(old_soft, old_hard)
+      and old_soft >= no_build
+      and hard == old_hard
+  }
+
+  var tag = own
+  for carrier in Carrier.all {
+    :ok(soft, hard) = Process.resource_limit(carrier.resource)
+      else fail error.other("can't read this process's limits")
+
+    if soft < no_build or hard != unix.unlimited { continue }
+    if ProcessControl.set_resource_limit(carrier.resource, tag, hard) is :failed(reason) {
+      fail error.other("can't tag this process: {reason}")
+    }
+
+    tag = outer
+  }
+}
+
+// Whether this process descends from that build. Only for a build from this boot.
+pub fn is_below(process: BuildProcess) -> Bool {
+  var pid = Process.pid()
+  while Pid.of(pid) is some(known) and sight(known) is some(seen) {
+    if seen.tags.has(tag_of(process)) { return true }
+    if seen.pid == process.pid and seen.start_time == process.start_time { return true }
+    pid = seen.parent
+  }
+
+  false
+}
+
+// Kills what's left of a build from this boot whose own process has ended. This returns once it's
+// all gone, except for any process that this user may not kill.
+pub fn stop_leftovers(process: BuildProcess) {
+  claim before ProcessControl.signal_exact(pid, start_time, _) {
+    last descendants(_, tag) returned found
+      and tag == tag_of(process)
+      and any kin in found { kin.pid == pid and kin.start_time == start_time }
+  }
+
+  deadline = Clock.monotonic() + patience
+
+  // Later looks leave these out, and so are quick enough to catch a process that keeps forking.
+  var settled = Set.of([Process.pid()])
+  loop {
+    pids = io.list_names("/proc")
+      .filter_map(name => Pid.of(try name.to_int()))
+      .filter(pid => not settled.has(pid))
+
+    seen = pids.filter_map(pid => sight(pid))
+    found = descendants(seen, tag_of(process))
+    killed = found.filter(kin => kill(kin))
+    for kin in killed { wait_until_gone(kin) }
+    for pid in pids { settled.add(pid) }
+    for kin in found { _ = settled.swap_remove(kin.pid) }
+
+    // One that went before it could be seen may have left a child that wasn't listed.
+    is_clear = found.is_empty() and seen.size == pids.size
+    if is_clear or (killed.is_empty() and Clock.monotonic() > deadline) { return }
+    if killed.size < found.size { machine.pause(poll_interval) }
+  }
+}
+
+// Those that have the tag, and all that are below one that has.
+fn descendants(seen: [Sighting], tag: Tag) -> List<Sighting> {
+  // No stranger is taken for one.
+  claim every at in 0..result.size {
+    result[at].tags.has(tag) or any earlier in 0..at { is_parent(result[earlier], result[at]) }
+  }
+
+  // None is left out, unless it has left the build.
+  claim every process in seen {
+    if not process.tags.has(no_build)
+        and (process.tags.has(tag) or any kin in result { is_parent(kin, process) }) {
+      result.has(process)
+    }
+  }
+
+  var found = List<Sighting>()
+  loop {
+    count = found.size
+    for process in seen {
+      if process.tags.has(no_build) or found.has(process) { continue }
+      if process.tags.has(tag) or found.any(kin => is_parent(kin, process)) { found.push(process) }
+    }
+
+    if found.size == count { return found }
+  }
+}
+
+fn is_parent(parent: Sighting, child: Sighting) -> Bool {
+  // One that's younger than the child only has the ID that its parent had.
+  parent.pid == child.parent and parent.start_time <= child.start_time
+}
+
+// Returns false if this user may not kill it.
+fn kill(process: Sighting) -> Bool {
+  if process.pid == 1 { return false }
+  match ProcessControl.signal_exact(process.pid, process.start_time, :kill) {
+    :done | :failed(:missing) => true
+    :failed(:denied) => false
+    :failed(reason) => fail error.other("can't kill process {process.pid}: {reason}")
+  }
+}
+
+fn wait_until_gone(process: Sighting) {
+  if ProcessControl.wait_for_exit(process.pid, process.start_time) is not :exited {
+    fail error.other("can't wait for process {process.pid}")
+  }
+}
+
+// Returns none if the process has exited, or the system hides it from this user.
+fn sight(pid: Pid) -> Sighting? {
+  info = match Machine.process(pid) {
+    :ok(info) => info
+    :failed(:missing | :denied) => return none
+    :failed(reason) => fail error.other("can't look at process {pid}: {reason}")
+  }
+
+  start_time = info.start_time else fail error.other("process {pid} has no start time")
+  limits = io.read_text("/proc/{pid}/limits") catch e {
+    if e.reason is not :missing and build.is_running(BuildProcess { pid, start_time }) { fail e }
+    ""
+  }
+
+  if limits.is_empty() and not build.is_running(BuildProcess { pid, start_time }) { return none }
+  Sighting { pid, start_time, parent: info.parent, tags: tags_in(limits) }
+}
+
+// Reads the text of /proc/PID/limits.
+fn tags_in(limits: Str) -> List<Tag> {
+  Carrier.all.filter_map(carrier => {
+    row = try limits.lines().filter_map(line => line.strip_prefix(carrier.row)).first()
+    [soft, "unlimited", _] = row.words().list() else return none
+    Tag.of(try soft.to_int())
+  })
+}

@@ -1,0 +1,87 @@
+import system { FakeDisk }
+import unix { FakeMachine, FakeProcess }
+
+with Fs, Disk, FileInfo, FileControl = FakeDisk.new()
+with Process, ProcessControl = FakeProcess.new(), Machine = FakeMachine.new()
+
+const lost = BuildProcess { pid: 100, start_time: 50 }
+
+fn limits_with(file_size: Str, data_size: Str) -> Text {
+  """
+    Limit                     Soft Limit           Hard Limit           Units
+    Max cpu time              unlimited            unlimited            seconds
+    Max file size             {file_size.pad_end(20)} unlimited            bytes
+    Max data size             {data_size.pad_end(20)} unlimited            bytes
+    Max core file size        0                    unlimited            bytes
+    """
+}
+
+// Adds a process to the machine. It descends from the given build, if there is one.
+fn add_process(pid: Pid, parent: Int, start_time: Int, from: BuildProcess?) {
+  limit = if from is some(process) { "{tag_of(process)}" } else { "unlimited" }
+  Fs.write_file("/proc/{pid}/limits", limits_with(limit, limit))
+  Machine.processes[pid] = unix.ProcessInfo { name: "sh", parent, memory: none, start_time }
+}
+
+expect tags_in(limits_with("unlimited", "4096")) == []
+expect tags_in(limits_with("512", "{no_build + 7}")) == [no_build + 7]
+expect tags_in(limits_with("{no_build + 9}", "{no_build + 7}")) == [no_build + 9, no_build + 7]
+expect tags_in(limits_with("{Int.max_value()}", "{u64.max_value() - 1}")) == []
+
+test "a later build with the same process ID, and what it left, are strangers" {
+  add_process(100, 1, 9000, BuildProcess { pid: 100, start_time: 9000 })
+  add_process(101, 100, 9001, BuildProcess { pid: 100, start_time: 9000 })
+  add_process(102, 100, 9002, none)
+  stop_leftovers(lost)
+  expect ProcessControl.signal_exact never called
+}
+
+test "a process is found by its parents, in any order, but not by one that's younger" {
+  tag = tag_of(lost)
+  worker = Sighting { pid: 300, start_time: 60, parent: 1, tags: [tag] }
+  child = Sighting { pid: 200, start_time: 60, parent: 300, tags: [] }
+  grandchild = Sighting { pid: 150, start_time: 70, parent: 200, tags: [tag + 1] }
+  older = Sighting { pid: 7, start_time: 59, parent: 300, tags: [] }
+  launcher = Sighting { pid: 301, start_time: 61, parent: 300, tags: [no_build] }
+  runner = Sighting { pid: 302, start_time: 61, parent: 301, tags: [] }
+  expect descendants([older, grandchild, child, worker, launcher, runner], tag)
+    == [worker, child, grandchild]
+}
+
+type Powerless {}
+
+Powerless is ProcessControl {
+  fn signal_exact(
+    self,
+    _pid: Int,
+    _start_time: Int,
+    _what: unix.SignalKind,
+  ) -> ProcessControl.signal_exact {
+    :failed(:denied)
+  }
+
+  forward signal,
+    signal_group,
+    wait_for_exit,
+    set_resource_limit,
+    nice,
+    set_affinity,
+    lock_memory,
+    umask
+}
+
+test "a process that this user may not kill is given up on after 5 seconds" {
+  add_process(101, 1, 51, lost)
+  began = Clock.monotonic()
+  with ProcessControl = Powerless {} { stop_leftovers(lost) }
+  expect 5s <= Clock.monotonic() - began < 6s
+}
+
+test "a limit that the user has set is kept, and the other carries the tag" {
+  add_process(Process.pid(), 1, 50, lost)
+  own = tag_of(BuildProcess { pid: Process.pid(), start_time: 50 })
+  users = each((4096, unix.unlimited), (4096, 4096))
+  Process.limits[:file_size] = users
+  begin()
+  expect Process.limits[:file_size] == users and Process.limits[:heap] == (own, unix.unlimited)
+}
