@@ -37,6 +37,11 @@ pub fn request_build(dir: Path?, command: Words) -> Ending {
     }
   }
 
+  // A request from inside the running build is never queued, since each would wait for the other.
+  claim before start_runner(_, request, _) {
+    last check_ancestry(_, boot) returned _ and boot == request.arrived.boot
+  }
+
   // Its request is marked before it can have a build, so that build's run is kept for it.
   claim before start_runner(_, request, _) { Locks.mark(_, request) returned _ }
   claim before View.standing(_, request) { Locks.mark(_, request) returned _ }
@@ -95,6 +100,14 @@ pub fn request_build(dir: Path?, command: Words) -> Ending {
 
 // A lost build's helper is killed before the next build, but its request mustn't be.
 fn check_ancestry(latest: Record, boot: u64) {
+  // It lets a caller through only if the caller isn't below that build, or the build has ended.
+  claim if succeeds
+      and latest.unfinished() is some(run)
+      and run.state is :running(process)
+      and run.began.boot == boot {
+    lineage.is_below(process) returned false or build.is_running(process) returned false
+  }
+
   run = latest.unfinished() else return
   process = run.process_in(boot) else return
   if lineage.is_below(process) { lineage.leave() }
