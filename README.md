@@ -29,12 +29,14 @@ Users who share a project have to name a folder that they can all write, with `-
 
 Requests share a build if they have the same command and working folder, whatever their variables. So put a variable that matters in the command, as in `onebuild run env MODE=prod make`.
 
+A build can't ask for another build of its own folder, since each would wait for the other. That `run` prints `onebuild: called from inside build N`, exits with 125 and queues nothing. A build may call `status`, or `run` for another folder, and its helpers may call `run` once it has ended.
+
 | Exit code | Meaning |
 |-|-|
 | the build's own | The build exited |
 | 128 + N | Signal N killed the build |
 | 126, 127 | The command can't be run, or wasn't found |
-| 125 | onebuild itself failed, as on a full disk |
+| 125 | onebuild itself failed, as on a full disk, or was called from inside the build |
 | 2 | onebuild's command line is wrong |
 
 ## The stress demonstration

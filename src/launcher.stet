@@ -98,7 +98,7 @@ pub fn request_build(dir: Path?, command: Words) -> Ending {
   }
 }
 
-// A lost build's helper is killed before the next build, but its request mustn't be.
+// Fails if the running build is among this process's ancestors.
 fn check_ancestry(latest: Record, boot: u64) {
   // It lets a caller through only if the caller isn't below that build, or the build has ended.
   claim if succeeds
@@ -110,7 +110,11 @@ fn check_ancestry(latest: Record, boot: u64) {
 
   run = latest.unfinished() else return
   process = run.process_in(boot) else return
-  if lineage.is_below(process) { lineage.leave() }
+  if not lineage.is_below(process) { return }
+  if build.is_running(process) { fail error.other("called from inside build {run.number}") }
+
+  // If that build is lost, its helpers are killed before the next. This request mustn't be.
+  lineage.leave()
 }
 
 // A runner gets none of the caller's streams, which it would keep open if the launcher died.
