@@ -18,6 +18,7 @@ const no_build = 1 << 61
 // Linux has no process ID this large. That leaves room in a tag for 174 years of start times.
 const pid_limit = 1 << 22
 const start_time_limit = 1 << 39
+const nanos_per_tick = 10_000_000  // the unit of a start time
 
 // How long to wait for a process that this user may not kill.
 const patience = 5s
@@ -30,7 +31,19 @@ table Carrier | resource: unix.Resource | row: Str {
 }
 
 // What one look at a process showed.
-data Sighting { pid: Pid, start_time: Int, parent: Int, tags: List<Tag> }
+data Sighting { pid: Pid, start_time: Int, parent: Int, session: Int?, tags: List<Tag> }
+
+// What shows a process to be a build's, without asking about its parent. A worker can fork just as
+// it's killed, and if it had no tag, its child is known only by its session. That counts up to the
+// time of the kill, since a stranger may have the session's ID afterward.
+data Trail { tag: Tag, killed_sessions: List<Int> = [], killed_at: Int = 0 }
+
+fn Trail.leads_to(self, process: Sighting) -> Bool {
+  process.tags.has(@tag)
+    or (process.session is some(session)
+      and @killed_sessions.has(session)
+      and process.start_time <= @killed_at)
+}
 
 fn tag_of(process: BuildProcess) -> Tag {
   no_build + process.start_time.floor_mod(start_time_limit) * pid_limit + process.pid % pid_limit
@@ -94,12 +107,13 @@ pub fn is_below(process: BuildProcess) -> Bool {
 // all gone, except for any process that this user may not kill.
 pub fn stop_leftovers(process: BuildProcess) {
   claim before ProcessControl.signal_exact(pid, start_time, _) {
-    last descendants(_, tag) returned found
-      and tag == tag_of(process)
+    last descendants(_, followed) returned found
+      and followed.tag == tag_of(process)
       and any kin in found { kin.pid == pid and kin.start_time == start_time }
   }
 
   deadline = Clock.monotonic() + patience
+  var trail = Trail { tag: tag_of(process) }
 
   // Later looks leave these out, and so are quick enough to catch a process that keeps forking.
   var settled = Set.of([Process.pid()])
@@ -109,8 +123,10 @@ pub fn stop_leftovers(process: BuildProcess) {
       .filter(pid => not settled.has(pid))
 
     seen = pids.filter_map(pid => sight(pid))
-    found = descendants(seen, tag_of(process))
+    found = descendants(seen, trail)
     killed = found.filter(kin => kill(kin))
+    trail.killed_at = Process.read_clock(:since_boot) / nanos_per_tick
+    trail.killed_sessions = killed.filter_map(kin => kin.session)
     for kin in killed { wait_until_gone(kin) }
     for pid in pids { settled.add(pid) }
     for kin in found { _ = settled.swap_remove(kin.pid) }
@@ -122,17 +138,17 @@ pub fn stop_leftovers(process: BuildProcess) {
   }
 }
 
-// Those that have the tag, and all that are below one that has.
-fn descendants(seen: [Sighting], tag: Tag) -> List<Sighting> {
+// Those that the trail leads to, and all that are below them.
+fn descendants(seen: [Sighting], trail: Trail) -> List<Sighting> {
   // No stranger is taken for one.
   claim every at in 0..result.size {
-    result[at].tags.has(tag) or any earlier in 0..at { is_parent(result[earlier], result[at]) }
+    trail.leads_to(result[at]) or any earlier in 0..at { is_parent(result[earlier], result[at]) }
   }
 
   // None is left out, unless it has left the build.
   claim every process in seen {
     if not process.tags.has(no_build)
-        and (process.tags.has(tag) or any kin in result { is_parent(kin, process) }) {
+        and (trail.leads_to(process) or any kin in result { is_parent(kin, process) }) {
       result.has(process)
     }
   }
@@ -142,7 +158,9 @@ fn descendants(seen: [Sighting], tag: Tag) -> List<Sighting> {
     count = found.size
     for process in seen {
       if process.tags.has(no_build) or found.has(process) { continue }
-      if process.tags.has(tag) or found.any(kin => is_parent(kin, process)) { found.push(process) }
+      if trail.leads_to(process) or found.any(kin => is_parent(kin, process)) {
+        found.push(process)
+      }
     }
 
     if found.size == count { return found }
@@ -179,13 +197,26 @@ fn sight(pid: Pid) -> Sighting? {
   }
 
   start_time = info.start_time else fail error.other("process {pid} has no start time")
-  limits = io.read_text("/proc/{pid}/limits") catch e {
-    if e.reason is not :missing and build.is_running(BuildProcess { pid, start_time }) { fail e }
-    ""
+  process = BuildProcess { pid, start_time }
+  limits = try read_about(process, "limits")
+  session = session_in(try read_about(process, "stat"))
+  Sighting { pid, start_time, parent: info.parent, session, tags: tags_in(limits) }
+}
+
+// Reads one of its files in /proc. Returns none if the process has exited.
+fn read_about(process: BuildProcess, name: Str) -> Text? {
+  contents = io.read("/proc/{process.pid}/{name}") catch e {
+    if e.reason is not :missing and build.is_running(process) { fail e }
+    []
   }
 
-  if limits.is_empty() and not build.is_running(BuildProcess { pid, start_time }) { return none }
-  Sighting { pid, start_time, parent: info.parent, tags: tags_in(limits) }
+  if contents.is_empty() and not build.is_running(process) { none } else { contents.utf8_lossy() }
+}
+
+// Reads the text of /proc/PID/stat. The name in its brackets can contain anything.
+fn session_in(stat: Str) -> Int? {
+  fields = try stat.cut_last(')').1
+  fields.words().get(3)?.to_int()
 }
 
 // Reads the text of /proc/PID/limits.

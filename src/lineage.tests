@@ -27,6 +27,7 @@ expect tags_in(limits_with("unlimited", "4096")) == []
 expect tags_in(limits_with("512", "{no_build + 7}")) == [no_build + 7]
 expect tags_in(limits_with("{no_build + 9}", "{no_build + 7}")) == [no_build + 9, no_build + 7]
 expect tags_in(limits_with("{Int.max_value()}", "{u64.max_value() - 1}")) == []
+expect session_in("12 (a) S 1 2 3) R 11 10 9 0 -1") == 9
 
 test "a later build with the same process ID, and what it left, are strangers" {
   add_process(100, 1, 9000, BuildProcess { pid: 100, start_time: 9000 })
@@ -38,14 +39,22 @@ test "a later build with the same process ID, and what it left, are strangers" {
 
 test "a process is found by its parents, in any order, but not by one that's younger" {
   tag = tag_of(lost)
-  worker = Sighting { pid: 300, start_time: 60, parent: 1, tags: [tag] }
-  child = Sighting { pid: 200, start_time: 60, parent: 300, tags: [] }
-  grandchild = Sighting { pid: 150, start_time: 70, parent: 200, tags: [tag + 1] }
-  older = Sighting { pid: 7, start_time: 59, parent: 300, tags: [] }
-  launcher = Sighting { pid: 301, start_time: 61, parent: 300, tags: [no_build] }
-  runner = Sighting { pid: 302, start_time: 61, parent: 301, tags: [] }
-  expect descendants([older, grandchild, child, worker, launcher, runner], tag)
+  worker = Sighting { pid: 300, start_time: 60, parent: 1, session: none, tags: [tag] }
+  child = Sighting { pid: 200, start_time: 60, parent: 300, session: none, tags: [] }
+  grandchild = Sighting { pid: 150, start_time: 70, parent: 200, session: none, tags: [tag + 1] }
+  older = Sighting { pid: 7, start_time: 59, parent: 300, session: none, tags: [] }
+  launcher = Sighting { pid: 301, start_time: 61, parent: 300, session: none, tags: [no_build] }
+  runner = Sighting { pid: 302, start_time: 61, parent: 301, session: none, tags: [] }
+  expect descendants([older, grandchild, child, worker, launcher, runner], Trail { tag })
     == [worker, child, grandchild]
+}
+
+test "a child that was forked as its parent was killed is found, but not its session's next owner" {
+  trail = Trail { tag: tag_of(lost), killed_sessions: [100], killed_at: 70 }
+  child = Sighting { pid: 300, start_time: 70, parent: 1, session: 100, tags: [] }
+  later = Sighting { ..child, pid: 301, start_time: 71 }
+  elsewhere = Sighting { ..child, pid: 302, session: 99 }
+  expect descendants([child, later, elsewhere], trail) == [child]
 }
 
 type Powerless {}

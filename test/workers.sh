@@ -14,6 +14,11 @@ END
 # The worker has the lock on the file busy for as long as it exists.
 echo 'exec 9> busy; flock 9; . ./work' > worker
 echo 'head -c 1 > /dev/null; . ./work' > slow-reader
+cat > forker <<'END'
+exec 9> busy; flock 9; touch working
+for _ in $(seq 5000); do [ -e hold ] || break; sleep 0.3 & sleep 0.001; done
+END
+
 cat > hopper <<'END'
 [ $# = 1 ] || { exec 9> busy; flock 9; touch working; set 50000; }
 if [ -e hold -a "$1" -gt 0 ]; then sh hopper $(($1 - 1)) & fi
@@ -47,8 +52,8 @@ end_worker() {
 }
 
 # The ways are a plain child, a group or a session of its own, an orphan, and all of those at once.
-# The next have nothing left of the build's variables or streams, have set limits of their own, keep
-# changing their process ID, and are another folder's build or its helper.
+# The next have nothing left of the build's variables or streams, have set limits of their own, do
+# that and keep forking, keep changing their process ID, and are another folder's build or helper.
 # In the last, dd has much memory to give back before it lets go of the lock, so it's slow to die.
 for way in \
   'sh worker' \
@@ -60,9 +65,10 @@ for way in \
   '(ulimit -f 1000; setsid -f sh worker)' \
   '(ulimit -d 1000000; setsid -f sh worker)' \
   '( (ulimit -f 1000; ulimit -d 1000000; sh worker); true)' \
+  '( (ulimit -f 1000; ulimit -d 1000000; sh forker); true)' \
   'sh hopper' \
-  '("$PROGRAM" --dir "other-$$" run sh worker)' \
-  '("$PROGRAM" --dir "other-$$" run setsid -f sh worker)' \
+  '("$PROGRAM" --dir "other-$$" run sh worker 2> /dev/null)' \
+  '("$PROGRAM" --dir "other-$$" run setsid -f sh worker 2> /dev/null)' \
   '(flock 9; dd if=/dev/zero bs=256M count=1 | sh slow-reader 9>&-) 9> busy'
 do
   for signal in 9 15; do
