@@ -7,4 +7,91 @@ expect_exit 1 "$PROGRAM" run sh -c \
   'echo compiling; echo "error: about.md" > /dev/stderr; echo "1 error" > /dev/stderr; exit 1'
 expect_file out "$(printf 'compiling\nerror: about.md\n1 error')"
 
+state=$(state_folder)
+trap 'rm -f hold' EXIT
+
+# This goes on until the file hold is gone, for a minute at most.
+echo 'for _ in $(seq 3000); do [ -e hold ] || break; sleep 0.02; done' > linger
+
+# Prints the path of the log of the build whose result is in a file.
+log_in() { echo "$state/build-$(sed -n 's/^onebuild: build \(.*\) succeeded$/\1/p' "$1").log"; }
+
+# Every way to write follows every other, and two callers and the log get just what a pipe would.
+cat > ways <<'END'
+cat
+cat >&2
+cat > /dev/stdout
+cat > /dev/stderr
+cat >> /dev/stderr
+cat 1<> /dev/stdout
+cat > /proc/self/fd/2
+cat >&3
+tee /dev/stderr > /dev/null
+dd of=/dev/stdout status=none
+END
+
+cat > chatter <<'END'
+exec 3> /dev/stdout
+while read -r first; do
+  while read -r second; do
+    echo "$first, before $second" | eval "$first"
+    echo "$second, after $first" | eval "$second"
+  done < ways
+done < ways
+seq 100000 > /dev/stderr
+printf 'no newline \0 \377'
+END
+
+sh chatter 2>&1 | cat > wanted
+touch hold
+"$PROGRAM" run sh linger 2> first.err &
+await test -s first.err
+callers=
+for name in a b; do
+  "$PROGRAM" run sh chatter > $name.out 2> $name.err &
+  callers="$callers $!"
+  await test -s $name.err
+done
+rm hold
+for caller in $callers; do wait "$caller"; done
+for seen in a.out b.out "$(log_in a.err)"; do cmp wanted "$seen"; done
+
+# A build's last words arrive though a helper keeps its output open, or never stops printing.
+touch hold
+for helper in 'sh linger' 'timeout 0.2 yes ""'; do
+  for _ in $(seq 5); do
+    expect_exit 0 timeout 20 "$PROGRAM" run sh -c "$helper & seq -s ' ' 50000 > /dev/stderr"
+    [ "$(tr -d '\n' < out | cksum)" = "$(seq -s ' ' 50000 | tr -d '\n' | cksum)" ] \
+      || fail "output was lost beside the helper $helper"
+  done
+done
+rm hold
+
+# A helper prints for as long as it lives, and then nothing is left that has the log open.
+touch hold
+expect_exit 0 "$PROGRAM" run sh -c '(sh linger; seq 100000 > /dev/stdout; echo last) & echo first'
+log=$(log_in err)
+expect_exit 0 timeout 20 "$PROGRAM" run true
+rm hold
+await grep -q last "$log"
+expect_file "$log" "$(echo first; seq 100000; echo last)"
+is_closed() { ! ls -l /proc/[0-9]*/fd 2> /dev/null | grep -qF "$log"; }
+await is_closed
+
+# A build goes on printing when its runner is killed, and its caller sees all of that too.
+expect_exit 0 "$PROGRAM" run sh -c 'if [ -e tried ]; then echo again; else
+  touch tried; echo before; sleep 0.5; kill -9 $PPID; sleep 0.5; seq 100000 > /dev/stderr
+fi'
+expect_file out "$(echo before; seq 100000; echo again)"
+
+# A caller that doesn't read holds up neither its build nor the next request.
+touch hold
+"$PROGRAM" run sh -c 'seq 500000; touch printed' 2> err | { sh linger; cksum > sum; } &
+slow=$!
+await test -e printed
+expect_exit 0 timeout 20 "$PROGRAM" run true
+rm hold
+wait $slow
+expect_file sum "$(seq 500000 | cksum)"
+
 remove_state
