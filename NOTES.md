@@ -5,7 +5,6 @@
 - **How small does the record have to be?** No fixed size can keep rules 3 and 4, so it has the last 16 runs, and at most one more for each request that was still waiting when the last build began.
 - **When is a build over?** Nothing tells a helper from a straggler, so a build is over when its command's own process ends. A command has to wait for any work that counts as part of it, even when it traps a signal and exits.
 - **Which requests are the same?** Those with the same command and working folder. Others take turns and never share a result. Environment variables aren't compared, so a shared build has those of one of its callers: `MODE=prod onebuild run make` can be handed the success of a `MODE=dev` build. Comparing them all would stop the folding for an editor that passes each saved file's name in one.
-- **May a process stay behind to carry a build's output?** None does, so the output goes to a file, which `> /dev/stderr` or `> /dev/stdout` empties. Callers then follow it from the top, and may miss some lines or see some twice. `>&2` is fine. A pipe would lose nothing, but needs a reader for as long as any helper lives.
 
 ## Rules that must always hold
 1. I'm never handed the result of a build that began before I asked, or of another command.
@@ -17,6 +16,7 @@
 7. Two builds never overlap, and my queued save is built, whatever is cleaned out of my project.
 8. When nobody saw how a build ended, all that it left is gone before the next build begins. Its own process is waited for and never killed, and nothing that it didn't start is ever killed.
 9. A build can't jam the queue by calling onebuild from inside itself.
+10. I see all that my build printed before it ended, once and in order, and so does its log.
 
 ## Other rules that a user would notice
 - The default folder is the same whatever the caller's variables, and by whichever path the working folder was reached, even after a rename. A working folder that's removed and made again is another one, though on an overlay file system it may inherit a removed one's list of runs. One that contains /tmp has its default under /var/tmp.
@@ -29,6 +29,8 @@
 - A killed build takes with it everything that it started, even a server that it meant to leave. A process that its user may not kill, as under sudo, is given up on after 5 seconds.
 - If a lost build's helper asks for a build of the same folder, the helper is killed but that request's launcher and runner are spared, as rules 4 and 6 need. A build that the lost one asked for in another folder is killed with it, and anyone who shared that gets another.
 - A process that the running build has orphaned still counts as inside it, since the build may be waiting for its output. So a watcher that a build starts is refused until that build has ended.
+- A build's output is a pipe. If its runner and its relay are both killed, or the relay is killed after the build has ended, whatever prints next gets SIGPIPE.
+- A caller whose build is lost is shown that build's log as it stands when the next begins, and then the next one's.
 - A damaged record is replaced at the next build, and the numbering starts again. Callers who hadn't yet read their result get another build, and a build that had outlived its runner is no longer waited for, nor is what it left killed. Besides a power cut, a runner that's killed or runs out of room as it writes can do this, but only if the record has outgrown 4 KB, as with dozens of different commands at once.
 - A caller that's suspended gets its own build's result and output, however many builds follow. That run stays in `status`, and its log in the folder, until the first build after the caller has gone.
 - All callers have to be on one machine, and in the same container if there is one.

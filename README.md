@@ -54,12 +54,15 @@ A *launcher* notes when it arrived, hands its request to a background *runner*, 
 
 The runner that holds next.lock waits for build.lock, and starts the build's process, which stops at a gate. The runner records that process and the time, lets go of next.lock, opens the gate, and at the end records the result.
 
+Both of the build's streams are one pipe, and a *relay* process copies that to the log, which callers read at their own pace. The result is recorded only once the relay has caught up. The relay holds no lock and no caller's stream, and stays for as long as the build or a helper has the pipe open. `ps` shows it as `output relay`.
+
 | If | Then |
 |-|-|
 | a launcher is killed or suspended | Its runner carries on, so its save is still built and others get their result |
 | a waiting runner is killed | The kernel frees its lock, and its launcher starts another |
 | the runner of a build is killed | The build goes on, and the next runner waits for the recorded process. It then kills all that the build left, helpers included, and waits until that's gone. The result is lost, so the build's callers share another |
-| a build leaves a helper | The helper has neither lock, nor any caller's pipe, and is left alone |
+| a relay is killed | The runner starts another |
+| a build leaves a helper | The helper has neither lock, nor any caller's pipe, and is left alone. What it prints goes to that build's log |
 | a build is killed | Its runner kills all that it started and waits until that's gone, and its callers get 128 + N |
 
 What a lost build left is found by its *tag*, which every process inherits: soft limits on file size and data size that are over 2^61 bytes, and so never reached. `ulimit -f` and `ulimit -d` show them. Changing sessions, clearing variables or closing streams doesn't shed a tag, and a process without one is still found if its parent is. These can't be found:

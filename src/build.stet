@@ -13,6 +13,7 @@ import tasks
 import unix
 import ./lineage
 import ./record { BuildProcess, Ending, Pid, SignalNumber }
+import ./relay { Relay }
 
 // As with env and timeout, these exit codes aren't the command's own.
 pub const own_failure: u8 = 125
@@ -25,7 +26,12 @@ const reap_interval = 50ms
 // The command's program and then its arguments.
 pub type Words = List<Text> where it.size > 0
 
-pub type Build { child: exec.ChildId, gate: net.ConnId, pub readonly process: BuildProcess }
+pub type Build {
+  child: exec.ChildId,
+  gate: net.ConnId,
+  relay: Relay,
+  pub readonly process: BuildProcess,
+}
 
 // Starts a process that waits at the gate, with both of its output streams going to `log`.
 pub fn prepare(command: Words, log: Path) -> Build {
@@ -33,12 +39,14 @@ pub fn prepare(command: Words, log: Path) -> Build {
   if Exec.adopt_orphans() is :failed(reason) { fail error.other("can't adopt processes: {reason}") }
 
   arguments: List<Text> = ["gate", "--"] + command
+  :ok(reading, writing) = Exec.pipe() else fail error.other("can't make a pipe for the output")
   loop {
-    child = start_self(arguments, :pipe, :file(log, :append), :same_as_output)
+    child = start_self(arguments, :pipe, :conn(writing.id()), :same_as_output)
     gate = Exec.stream(child, :input) else panic("the input is a pipe")
     pid = Pid.of(Exec.pid(child)) else panic("a child has an ID until it's waited for")
     if start_time_of(pid) is some(start_time) {
-      return Build { child, gate, process: BuildProcess { pid, start_time } }
+      process = BuildProcess { pid, start_time }
+      return Build { child, gate, process, relay: Relay.start(reading, log, process) }
     }
 
     // It's gone already. If it was killed, another can take its place, since it did no work.
@@ -56,7 +64,7 @@ pub fn Build.release(self) {
 }
 
 // Waits for the command's own process, and not for any helper that it leaves.
-pub fn Build.wait(self) -> Ending {
+pub fn Build.wait(edit self) -> Ending {
   // The ending is the one that the system reported for this process.
   claim if succeeds {
     last exec.wait_for_end(child) returned reported and child == @child and match result {
@@ -74,11 +82,17 @@ pub fn Build.wait(self) -> Ending {
         @stop_workers()
         return :killed(SignalNumber.of(signal) else panic("signals have seven bits"))
       }
-      :timed_out => reap_orphans()
+      :timed_out => {
+        reap_orphans()
+        @relay.keep_going()
+      }
       :gone => panic("nothing else waits for it")
     }
   }
 }
+
+// Once the process has ended, waits until all that it printed is in the log.
+pub fn Build.finish_log(edit self) { @relay.catch_up() }
 
 // A build that's killed has no chance to stop its workers, which would write over the next build.
 // This returns once they're gone, except for any that this user may not kill.
@@ -123,8 +137,9 @@ pub fn start_self(
   input: exec.Stdio,
   output: exec.Stdio,
   errors: exec.Stdio,
+  name: Setting = "onebuild",
 ) -> exec.ChildId {
-  options = exec.Start { input, output, error: errors, group: :new_session, argv0: "onebuild" }
+  options = exec.Start { input, output, error: errors, group: :new_session, argv0: name }
   match exec.start_detached(exec.any_program("/proc/self/exe", arguments), options) {
     :started(child) => child
     :not_runnable => fail error.other("can't start another copy of this program")

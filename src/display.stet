@@ -29,7 +29,7 @@ pub fn Display.wait_behind(edit self, number: Int) {
 pub fn Display.follow(edit self, locks: Locks, run: Run) {
   // Numbers start again after a damaged record, so a build is known by when it began.
   if @followed?.began != run.began { @switch_to(locks, run) }
-  @copy_new_output() catch e { @give_up_output(e) }
+  @show_new_output()
 }
 
 pub fn Display.finish(edit self, locks: Locks, run: Run, ending: Ending) {
@@ -38,6 +38,7 @@ pub fn Display.finish(edit self, locks: Locks, run: Run, ending: Ending) {
 }
 
 fn Display.switch_to(edit self, locks: Locks, run: Run) {
+  @show_new_output()
   if @followed is some(earlier) {
     Log.line("onebuild: the result of build {earlier.number} was lost")
   }
@@ -48,6 +49,10 @@ fn Display.switch_to(edit self, locks: Locks, run: Run) {
     @give_up_output(e)
     return
   }
+}
+
+fn Display.show_new_output(edit self) {
+  @copy_new_output() catch e { @give_up_output(e) }
 }
 
 // Stops at the size that the log has now, so a helper that keeps printing can't keep a caller here.

@@ -4,7 +4,8 @@ import system
 import ./build { Words }
 import ./launcher
 import ./place { Place }
-import ./record { Instant, Job, Request }
+import ./record { BuildProcess, Instant, Job, Pid, Request }
+import ./relay
 import ./runner
 import ./status
 
@@ -23,9 +24,13 @@ type Action =
   // (internal) see that a request gets a build
   | runner(program: cli.Setting, arguments: cli.Rest, Ticket)
   | gate(program: cli.Setting, arguments: cli.Rest)  // (internal) become a build once it's recorded
+  | relay(Source)                                    // (internal) copy a build's output to its log
 
 // The request that a launcher passes to its runner.
 data Ticket { job: Job, boot: u64, nanos: Int }
+
+// The build's process, as a runner passes it to a relay.
+data Source { pid: Pid, start_time: Int }
 
 Options is cli.Cli { dir as "-d --dir DIR", action as "COMMAND" }
 
@@ -57,6 +62,10 @@ fn perform(options: Options) -> u8 {
       0
     }
     :gate(program, arguments) => build.pass_gate(words(program, arguments))
+    :relay(source) => {
+      relay.serve(BuildProcess { pid: source.pid, start_time: source.start_time })
+      0
+    }
   }
 }
 

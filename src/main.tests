@@ -39,6 +39,7 @@ with Site = Project {}
 // It exits with the version that it built, which tells a test whose result a caller got. The
 // command `instant` takes no time.
 fn child_main() -> u8 {
+  if Env.args()[0] == "relay" { return relay_main() }
   if Env.args()[0] != "gate" { return main() }
 
   // Linux ends a child's input when its parent is killed. The simulation leaves it open, so a time
@@ -51,6 +52,24 @@ fn child_main() -> u8 {
   print("done\n")
   Site.end(count)
   version
+}
+
+// A simulated process can read its input only through Stdin, so this stands in for relay.read_pipe.
+fn relay_main() -> u8 {
+  options = cli.read<Options>("onebuild") catch e { return cli.report(e) }
+  :relay(source) = options.action else panic("it's a relay")
+  process = BuildProcess { pid: source.pid, start_time: source.start_time }
+  relay.carry(process, patience => {
+    match tasks.limit_waits(max(patience, 1ms), () => Stdin.read(4096)) {
+      :ok(chunk) => chunk
+      :timed_out | :canceled => []
+      else => none
+    }
+  }) catch _ {
+    return build.own_failure
+  }
+
+  0
 }
 
 // Like most commands, the build carries on if its output is lost.
@@ -264,8 +283,9 @@ test "a killed launcher's build goes on, and a killed waiter's save is still bui
 // The simulation numbers processes in the order that they start. The first launcher is 0.
 const first_runner = 1
 const first_build = 2
-const second_runner = 4
-const third_runner = 6
+const first_relay = 3
+const second_runner = 5
+const third_runner = 7
 
 fn process_of(number: Int) -> HostProcess {
   scenarios.process_with_pid(unix.first_child_pid + number)
@@ -284,6 +304,27 @@ test "a build that outlives its runner is waited for, and its caller gets anothe
     expect result_of(first) == 2 and result_of(second) == 2
     expect first.stderr().contains("the result of build 1 was lost")
     expect Site.builds() == [1, 2]
+  })
+}
+
+test "a caller is shown all of a lost build's output before the next one's" with scenarios {
+  with_machine(() => {
+    caller = save()
+    caller.signal(:stop)
+    kill_process(first_runner)
+    expect result_of(save()) == 2
+    caller.signal(:cont)
+    expect result_of(caller) == 2
+    expect caller.stdout() == "building version 1\ndone\nbuilding version 2\ndone\n"
+  })
+}
+
+test "a relay that's killed is replaced" with scenarios {
+  with_machine(() => {
+    caller = save()
+    kill_process(first_relay)
+    expect result_of(caller) == 1
+    expect caller.stdout() == "building version 1\ndone\n"
   })
 }
 

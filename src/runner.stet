@@ -119,6 +119,13 @@ fn run_next(locks: Locks, request: Request, command: Words) {
   claim before Locks.release_next(_, _) { Locks.save returned _ }
   claim before Build.wait(_) { Locks.release_next(_, request.job) returned _ }
 
+  // No caller can see a result while the build's last words are still on their way to the log.
+  claim before Locks.save(_, _) {
+    if Build.release called { Build.finish_log returned _ }
+  }
+
+  claim before Build.finish_log(_) { Build.wait returned _ }
+
   // Any other request gets one build, and the result that's recorded is that build's own.
   claim Build.release.calls.size <= 1
   claim if succeeds {
@@ -153,7 +160,7 @@ fn run_next(locks: Locks, request: Request, command: Words) {
   locks.check_in_place()
   make_room(locks, edit record, request.arrived.boot)
   number = record.next_number()
-  child = build.prepare(command, locks.create_log(number))
+  var child = build.prepare(command, locks.create_log(number))
   record.begin(Run {
     number,
     job: request.job,
@@ -170,6 +177,7 @@ fn run_next(locks: Locks, request: Request, command: Words) {
   locks.release_next(request.job)
   child.release()
   record.finish(child.wait())
+  child.finish_log()
   locks.save(record)
 }
 

@@ -74,7 +74,7 @@ log=$(log_in err)
 expect_exit 0 timeout 20 "$PROGRAM" run true
 rm hold
 await grep -q last "$log"
-expect_file "$log" "$(echo first; seq 100000; echo last)"
+(echo first; seq 100000; echo last) | cmp - "$log"
 is_closed() { ! ls -l /proc/[0-9]*/fd 2> /dev/null | grep -qF "$log"; }
 await is_closed
 
@@ -82,7 +82,29 @@ await is_closed
 expect_exit 0 "$PROGRAM" run sh -c 'if [ -e tried ]; then echo again; else
   touch tried; echo before; sleep 0.5; kill -9 $PPID; sleep 0.5; seq 100000 > /dev/stderr
 fi'
-expect_file out "$(echo before; seq 100000; echo again)"
+(echo before; seq 100000; echo again) | cmp - out
+
+# So does a helper of that build, until the next request.
+touch hold
+"$PROGRAM" run sh -c '(sh linger; echo late; touch lived) & echo $PPID > runner; sleep 0.3' 2> err &
+await test -s runner
+kill -9 $! "$(cat runner)"
+sleep 0.6
+rm hold
+await test -e lived
+
+# A killed build's last words arrive.
+expect_exit 137 "$PROGRAM" run sh -c 'sleep 60 & seq 100000 > /dev/stderr; kill -9 $$'
+seq 100000 | cmp - out
+
+# A build goes on printing when its relay is killed.
+expect_exit 0 "$PROGRAM" run sh -c 'echo before; sleep 0.5
+  for status in $(grep -ls "^PPid:.$PPID\$" /proc/[0-9]*/status); do
+    pid=$(basename "$(dirname "$status")")
+    if [ "$pid" != $$ ]; then kill -9 "$pid" && touch killed; fi
+  done; sleep 0.1; seq 100000'
+[ -e killed ] || fail "there was no relay to kill"
+(echo before; seq 100000) | cmp - out
 
 # A caller that doesn't read holds up neither its build nor the next request.
 touch hold

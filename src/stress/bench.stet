@@ -83,11 +83,16 @@ pub fn kill_stray_runners() -> Int {
   count
 }
 
-// Waits until nothing is left of a round but helpers.
+// Waits until nothing is left of a round but helpers, and at most one relay for each.
 pub fn await_quiet() {
   // A process that changes parents during one look can be missed, so this looks twice.
   for _ in 0..2 {
-    await(() => strays().all(pid => command_line(pid) == helper_command.bytes))
+    await(() => {
+      commands = strays().map(pid => command_line(pid))
+      helpers = commands.count(command => command == helper_command.bytes)
+      relays = commands.count(command => command.contains("\0relay\0"))
+      helpers + relays == commands.size and relays <= helpers
+    })
   }
 
   reap_strays()
