@@ -30,6 +30,7 @@
 - If a lost build's helper asks for a build of the same folder, the helper is killed but that request's launcher and runner are spared, as rules 4 and 6 need. A build that the lost one asked for in another folder is killed with it, and anyone who shared that gets another.
 - A process that the running build has orphaned still counts as inside it, since the build may be waiting for its output. So a watcher that a build starts is refused until that build has ended.
 - A build's output is a pipe. If its runner and its relay are both killed, or the relay is killed after the build has ended, whatever prints next gets SIGPIPE.
+- If the log has no room, or the relay is killed, the build goes on and its result stands. Its callers are told `onebuild: some of the build's output may be missing`.
 - A caller whose build is lost is shown that build's log as it stands when the next begins, and then the next one's.
 - A damaged record is replaced at the next build, and the numbering starts again. Callers who hadn't yet read their result get another build, and a build that had outlived its runner is no longer waited for, nor is what it left killed. Besides a power cut, a runner that's killed or runs out of room as it writes can do this, but only if the record has outgrown 4 KB, as with dozens of different commands at once.
 - A caller that's suspended gets its own build's result and output, however many builds follow. That run stays in `status`, and its log in the folder, until the first build after the caller has gone.

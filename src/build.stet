@@ -91,8 +91,9 @@ pub fn Build.wait(edit self) -> Ending {
   }
 }
 
-// Once the process has ended, waits until all that it printed is in the log.
-pub fn Build.finish_log(edit self) { @relay.catch_up() }
+// Once the process has ended, waits until all that it printed is in the log. Returns false if some
+// may be missing.
+pub fn Build.finish_log(edit self) -> Bool { @relay.catch_up() }
 
 // A build that's killed has no chance to stop its workers, which would write over the next build.
 // This returns once they're gone, except for any that this user may not kill.

@@ -34,6 +34,10 @@ pub fn Display.follow(edit self, locks: Locks, run: Run) {
 
 pub fn Display.finish(edit self, locks: Locks, run: Run, ending: Ending) {
   @follow(locks, run)
+  if not run.is_log_whole {
+    Log.line("onebuild: some of the build's output may be missing")
+  }
+
   Log.line("onebuild: build {run.number} {ending}")
 }
 

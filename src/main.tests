@@ -324,6 +324,7 @@ test "a relay that's killed is replaced" with scenarios {
     caller = save()
     kill_process(first_relay)
     expect result_of(caller) == 1
+    expect caller.stderr().contains("output may be missing")
     expect caller.stdout() == "building version 1\ndone\n"
   })
 }

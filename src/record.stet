@@ -33,9 +33,10 @@ pub data Run {
   job: Job,
   began: Instant,
   state: State,
-  // These two are only for people to read.
+  // These three are only for people to read.
   began_at: Moment = Moment.epoch(),
   label: Label = "",
+  is_log_whole: Bool = true,
 }
 
 // The start of a command line.
@@ -226,11 +227,13 @@ pub fn Record.forget(edit self, at: Int) {
 }
 
 // Ends the unfinished run. With no ending, its result is lost.
-pub fn Record.finish(edit self, ending: Ending?) {
+pub fn Record.finish(edit self, ending: Ending?, is_log_whole: Bool = true) {
   require @unfinished() is not none
   claim @unfinished() is none
 
-  @runs[@runs.size - 1].state = if ending is some(known) { :ended(known) } else { :lost }
+  edit run = @runs[@runs.size - 1]
+  run.state = if ending is some(known) { :ended(known) } else { :lost }
+  run.is_log_whole = is_log_whole
 }
 
 // A checksum and a size, and then the runs. The size lets a short record overwrite a longer one in

@@ -86,7 +86,7 @@ test "the recent runs fit in a page" {
   most = Int.max_value()
   var record = Record {}
   for _ in 0..recent_count {
-    if record.unfinished() is not none { record.finish(:killed(127)) }
+    if record.unfinished() is not none { record.finish(:killed(127), false) }
     record.begin(Run {
       number: most,
       job: job_count - 1,

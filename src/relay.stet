@@ -15,12 +15,21 @@ import ./record { BuildProcess }
 const chunk_size = 1 << 16
 const poll_interval = 10ms
 
+// What the relay reports to the runner if all went well.
+const all_copied = "all copied"
+
 // No pipe holds this much. Linux makes them 64 KB, and lets a user ask for 1 MB.
 const pipe_bound = 16 << 20
 
 // The runner's side. It keeps the pipe open too, so that a relay that's killed can be replaced
-// before the build notices. `child` is none once the relay has exited.
-pub type Relay { pipe: net.Conn, log: Path, source: BuildProcess, child: exec.ChildId? = none }
+// before the build notices. `child` is none once the relay has reported or exited.
+pub type Relay {
+  pipe: net.Conn,
+  log: Path,
+  source: BuildProcess,
+  child: exec.ChildId? = none,
+  is_log_whole: Bool = true,
+}
 
 pub fn Relay.start(take pipe: net.Conn, log: Path, source: BuildProcess) -> Relay {
   var relay = Relay { pipe, log, source }
@@ -35,27 +44,26 @@ fn Relay.start_process(edit self) {
 }
 
 pub fn Relay.keep_going(edit self) {
-  if @child is some(child) and Exec.has_ended(child) { @replace_if_killed(child) }
+  if @child is some(child) and Exec.has_ended(child) { @await_report(child) }
 }
 
-// For a build whose process has ended. Returns once all that it printed is in the log.
-pub fn Relay.catch_up(edit self) {
-  while @child is some(child) {
-    var word = List<u8>()
-    if Net.read(errors_of(child), edit word, 1) is :ok(_) { return }
-    @replace_if_killed(child)
-  }
+// For a build whose process has ended. Waits until the relay has copied all that it printed, and
+// returns false if some of that may not have reached the log.
+pub fn Relay.catch_up(edit self) -> Bool {
+  while @child is some(child) { @await_report(child) }
+  @is_log_whole
 }
 
-fn Relay.replace_if_killed(edit self, child: exec.ChildId) {
-  Net.close(errors_of(child))
-  if exec.wait_for_end(child) is :killed(_) { return @start_process() }
+// Starts another relay if this one is killed before it reports.
+fn Relay.await_report(edit self, child: exec.ChildId) {
+  errors = Exec.stream(child, :error) else panic("the error stream is a pipe")
+  var report = List<u8>()
+  _ = Net.read(errors, edit report, 4096)
+  Net.close(errors)
+  if not report.starts_with(all_copied) { @is_log_whole = false }
+  if report.is_empty() and exec.wait_for_end(child) is :killed(_) { return @start_process() }
   @child = none
   Net.close(@pipe)
-}
-
-fn errors_of(child: exec.ChildId) -> net.ConnId {
-  Exec.stream(child, :error) else panic("the error stream is a pipe")
 }
 
 // The relay's side. Its input is the pipe, and its output is the log.
@@ -79,25 +87,28 @@ fn read_pipe(pipe: net.ConnId, patience: Duration) -> List<u8>? {
 
 // `read` works as read_pipe does.
 pub fn carry(source: BuildProcess, read: fn(Duration) -> List<u8>?) {
-  while build.is_running(source) { add_to_log(read(poll_interval) else return) }
-
-  // The rest of what the build printed is in the pipe now, but a helper may keep that from
-  // emptying.
-  var copied = 0
-  while copied < pipe_bound {
-    chunk = read(0s) else return
-    if chunk.is_empty() { break }
-    add_to_log(chunk)
-    copied += chunk.size
+  var is_log_whole = true, copied_since_end = 0
+  loop {
+    // Once the build has ended, the rest of what it printed is in the pipe.
+    has_ended = not build.is_running(source)
+    chunk = read(if has_ended { 0s } else { poll_interval }) else break
+    if not add_to_log(chunk) { is_log_whole = false }
+    if has_ended {
+      // A helper may keep the pipe from ever being empty.
+      copied_since_end += chunk.size
+      if chunk.is_empty() or copied_since_end >= pipe_bound { break }
+    }
   }
 
-  io.print_error("caught up")
-  while read(forever) is some(chunk) { add_to_log(chunk) }
+  io.print_error(if is_log_whole { all_copied } else { "some was lost" })
+  while read(forever) is some(chunk) { _ = add_to_log(chunk) }
 }
 
-// If the log has no room, the build still has to be able to print.
-fn add_to_log(chunk: [u8]) {
+// Returns false if the log has no room. The build still has to be able to print.
+fn add_to_log(chunk: [u8]) -> Bool {
   if not chunk.is_empty() {
-    io.write_stdout(chunk) catch _ {}
+    io.write_stdout(chunk) catch _ { return false }
   }
+
+  true
 }

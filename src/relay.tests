@@ -35,11 +35,19 @@ test "the runner is told only once all that the build printed is in the log" (
     copy reads.get(at - 1)
   })
 
-  expect not Stderr.bytes.is_empty()
+  expect Stderr.bytes.starts_with(all_copied)
   expect Stdout.out == reads.flat_map(chunk => copy chunk)
 }
 
 test "a helper that never lets the pipe empty doesn't keep the runner waiting" {
   carry(source, _ => if Stderr.bytes.is_empty() { List.filled(chunk_size, u8('y')) } else { none })
   expect Stdout.out.size == pipe_bound
+}
+
+test "a chunk that the log has no room for is reported, and the rest is still copied" {
+  var unread: List<Text> = ["lost", "kept"]
+  Stdout.write_unbuffered.answer_next(:failed(:full))
+  carry(source, _ => if unread.is_empty() { none } else { unread.remove(0).into_bytes() })
+  expect Stdout.out == "kept".bytes
+  expect not Stderr.bytes.is_empty() and not Stderr.bytes.starts_with(all_copied)
 }

@@ -176,8 +176,8 @@ fn run_next(locks: Locks, request: Request, command: Words) {
   // queues another only for a request that came too late for it.
   locks.release_next(request.job)
   child.release()
-  record.finish(child.wait())
-  child.finish_log()
+  ending = child.wait()
+  record.finish(ending, is_log_whole: child.finish_log())
   locks.save(record)
 }
 

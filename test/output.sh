@@ -106,6 +106,10 @@ expect_exit 0 "$PROGRAM" run sh -c 'echo before; sleep 0.5
 [ -e killed ] || fail "there was no relay to kill"
 (echo before; seq 100000) | cmp - out
 
+# If the log has no room, the build goes on, and its caller is told.
+(ulimit -f 100 && expect_exit 3 "$PROGRAM" run sh -c 'seq 100000 && exit 3')
+grep -q 'output may be missing' err || fail "output was lost without a word"
+
 # A caller that doesn't read holds up neither its build nor the next request.
 touch hold
 "$PROGRAM" run sh -c 'seq 500000; touch printed' 2> err | { sh linger; cksum > sum; } &
