@@ -6,14 +6,12 @@ import ./locks { Locks }
 import ./record { Ending, Run }
 
 const chunk_size = 1 << 16
-const max_opening_size = 4096
 
 pub type Display {
   has_mentioned_wait: Bool = false,
   followed: Run? = none,  // the build whose output is being shown
   log: io.File? = none,   // none if that build's output can't be shown
   copied: Size = 0,
-  opening: List<u8> = [],  // the start of what has been copied
 }
 
 pub fn Display.new() -> Display { Display {} }
@@ -48,7 +46,7 @@ fn Display.switch_to(edit self, locks: Locks, run: Run) {
   }
 
   Log.line("onebuild: build {run.number} covers this request")
-  (@followed, @copied, @opening) = (run, 0, [])
+  (@followed, @copied) = (run, 0)
   @log = locks.open_log(run.number) catch e {
     @give_up_output(e)
     return
@@ -63,18 +61,10 @@ fn Display.show_new_output(edit self) {
 fn Display.copy_new_output(edit self) {
   log = @log else return
   size = log.size()
-
-  // A build empties its log if it opens it afresh, as `> /dev/stderr` does. It may have
-  // refilled it since, and then only the contents show that.
-  if size < @copied or log.read_exact(0, @opening.size) != @opening {
-    (@copied, @opening) = (0, [])
-  }
-
   while @copied < size {
     chunk = log.read_exact(@copied, min(size - @copied, chunk_size)) else return
     io.write_stdout(chunk)
     @copied += chunk.size
-    @opening.extend(chunk.first_items(max_opening_size - @opening.size))
   }
 }
 

@@ -4,7 +4,7 @@ import ./record { Instant }
 with Fs, Disk, FileInfo, FileControl = FakeDisk.new()
 with Stdout, Console = FakeStdout.new()
 
-type Step = print(Padding) | empty_log | look
+type Step = print(Padding) | look
 type Padding = Int where 0 <= it <= 10_000
 
 test "each line that's in the log at a look is shown once, and whole" (steps: List<Step>) {
@@ -18,10 +18,6 @@ test "each line that's in the log at a look is shown once, and whole" (steps: Li
         line = "line {at}{".".repeat(padding)}\n"
         log.add(line)
         unseen.add(line)
-      }
-      :empty_log => {
-        log.resize(0)
-        unseen.clear()
       }
       :look => {
         display.follow(locks, run)

@@ -19,12 +19,12 @@ expect_exit 0 "$PROGRAM" run sh -c 'echo one; echo two >&2; echo three'
 expect_file out "$(printf 'one\ntwo\nthree')"
 [ "$("$PROGRAM" run seq 5000000 2> err | cksum)" = "$(seq 5000000 | cksum)" ] || fail "output was lost"
 
-# A build that empties its log is followed from the top again.
+# A line that has been shown is neither lost nor shown again when a stream is opened afresh.
 "$PROGRAM" run timeout 30 sh -c \
   'echo a long line; until [ -s shown ]; do sleep 0.02; done; echo short > /dev/stderr' > shown 2> err
 expect_file shown "$(printf 'a long line\nshort')"
 
-# That goes for one that fills it past the old end, too.
+# That goes for a longer line after a shorter one, too.
 "$PROGRAM" run timeout 30 sh -c \
   'echo one; until [ -s shown ]; do sleep 0.02; done; echo error in page.md > /dev/stderr' > shown 2> err
 expect_file shown "$(printf 'one\nerror in page.md')"
