@@ -57,6 +57,11 @@ for n in $(seq 12); do
 done
 expect_two_builds 12
 
+# A build finds nothing of onebuild's in the project.
+echo hello > page.md
+"$PROGRAM" run sh -c 'ls -A; cat page.md' > ../out 2> ../said
+expect_file ../out "$(printf 'page.md\nsite\nhello')"
+
 # The folder is private, and goes by the working folder alone, however that was reached.
 state=$(state_folder)
 [ "$(stat -c %a:%u "$state")" = "700:$(id -u)" ] || fail "$state isn't private"

@@ -7,6 +7,11 @@ expect_exit 1 "$PROGRAM" run sh -c \
   'echo compiling; echo "error: about.md" > /dev/stderr; echo "1 error" > /dev/stderr; exit 1'
 expect_file out "$(printf 'compiling\nerror: about.md\n1 error')"
 
+expect_exit 0 timeout 10 "$PROGRAM" run sh -c \
+  'sleep 12 & echo $! > helper; echo one; echo two > /dev/stdout; echo three | tee /dev/stderr; echo four >&2'
+expect_file out "$(printf 'one\ntwo\nthree\nthree\nfour')"
+kill "$(cat helper)"
+
 state=$(state_folder)
 trap 'rm -f hold' EXIT
 
