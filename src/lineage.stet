@@ -203,10 +203,11 @@ fn sight(pid: Pid) -> Sighting? {
   Sighting { pid, start_time, parent: info.parent, session, tags: tags_in(limits) }
 }
 
-// Reads one of its files in /proc. Returns none if the process has exited.
+// Reads one of its files in /proc. Returns none if the process has exited, and no text if the
+// system hides the file.
 fn read_about(process: BuildProcess, name: Str) -> Text? {
   contents = io.read("/proc/{process.pid}/{name}") catch e {
-    if e.reason is not :missing and build.is_running(process) { fail e }
+    if e.reason is not :missing | :denied and build.is_running(process) { fail e }
     []
   }
 

@@ -57,6 +57,12 @@ test "a child that was forked as its parent was killed is found, but not its ses
   expect descendants([child, later, elsewhere], trail) == [child]
 }
 
+test "a process whose limits are hidden doesn't stop the next build" {
+  add_process(101, 1, 51, none)
+  Fs.denied.push("/proc/101/limits")
+  stop_leftovers(lost)
+}
+
 type Powerless {}
 
 Powerless is ProcessControl {
