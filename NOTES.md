@@ -1,10 +1,7 @@
 # Notes
 
 ## Open questions about the spec
-- **May the folder hold more than the two files?** Launchers coordinate only through the two. Each recent build also has a log beside them, so that every caller can see its output. No decision depends on a log.
-- **How small does the record have to be?** No fixed size can keep rules 3 and 4, so it has the last 16 runs, and at most one more for each request that was still waiting when the last build began.
-- **When is a build over?** Nothing tells a helper from a straggler, so a build is over when its command's own process ends. A command has to wait for any work that counts as part of it, even when it traps a signal and exits.
-- **Which requests are the same?** Those with the same command and working folder. Others take turns and never share a result. Environment variables aren't compared, so a shared build has those of one of its callers: `MODE=prod onebuild run make` can be handed the success of a `MODE=dev` build. Comparing them all would stop the folding for an editor that passes each saved file's name in one.
+- **Should builds of two folders that call each other be refused?** If each was begun by a caller of its own, neither is among the other call's ancestors. So both calls are ordinary, and the builds wait for each other until one is killed. Refusing them would need the folders to know of each other's queues.
 
 ## Rules that must always hold
 1. I'm never handed the result of a build that began before I asked, or of another command.
@@ -19,16 +16,20 @@
 10. I see all that my build printed before it ended, once and in order, and so does its log.
 
 ## Other rules that a user would notice
+- Launchers coordinate only through the two locks. Each recent build also has a log beside them, and no decision depends on a log.
+- The record may outgrow 16 runs while callers wait, by at most one for each request that was still waiting when the last build began.
+- A build is over when its command's own process ends. A command has to wait for any work that counts as part of it, even when it traps a signal and exits.
+- Requests are the same if their command and working folder are, whatever their variables. So a shared build has those of one of its callers. Other requests take turns and never share a result.
 - The default folder is the same whatever the caller's variables, and by whichever path the working folder was reached, even after a rename. A working folder that's removed and made again is another one, though on an overlay file system it may inherit a removed one's list of runs. One that contains /tmp has its default under /var/tmp.
-- If /tmp/onebuild-UID is another user's, is open to others or isn't a folder, `run` and `status` fail with 125. onebuild never removes a default folder.
+- If /tmp/onebuild-UID is another user's, is open to others or isn't a folder, `run` and `status` fail with 125. onebuild never removes a default folder, but whatever clears /tmp does.
 - If the folder of locks itself is removed, callers whose build has begun still get its result, though perhaps not its output, and those that are queued exit with 125. A newcomer's build may overlap the old one.
 - Ctrl-C ends only that caller's wait. To stop a build, kill the process that `status` names.
 - There's no time limit, so a build that hangs holds up later requests. One that kills its own runner every time is rebuilt for as long as a caller waits.
 - A request is safe from a kill of its launcher once that has printed anything. If its runner, or the one that's starting its build, is killed too before that build begins, the save may wait for the next request.
 - A build has no terminal and no input. It gets its caller's variables, except those that begin with STET_. A script needs a #! line.
-- A killed build takes with it everything that it started, even a server that it meant to leave. A process that its user may not kill, as under sudo, is given up on after 5 seconds.
+- A killed build takes with it everything that it started, even a server that it meant to leave. There and after a lost build, a process that the runner may not kill, as under sudo, is given up on after 5 seconds.
 - If a lost build's helper asks for a build of the same folder, the helper is killed but that request's launcher and runner are spared, as rules 4 and 6 need. A build that the lost one asked for in another folder is killed with it, and anyone who shared that gets another.
-- A process that the running build has orphaned still counts as inside it, since the build may be waiting for its output. So a watcher that a build starts is refused until that build has ended.
+- A process that the running build has orphaned still counts as inside it, since the build may be waiting for its output. So a watcher that a build starts is refused until that build has ended. An orphan with no tag (see README.md) isn't known to be inside.
 - A build's output is a pipe. If its runner and its relay are both killed, or the relay is killed after the build has ended, whatever prints next gets SIGPIPE.
 - If the log has no room, or the relay is killed, the build goes on and its result stands. Its callers are told `onebuild: some of the build's output may be missing`.
 - A caller whose build is lost is shown that build's log as it stands when the next begins, and then the next one's.

@@ -85,22 +85,32 @@ The proofs are about the steps that one process takes, whatever the others and t
 - A runner opens the gate only after it has taken build.lock, seen any unfinished build in the record end, then checked that the lock files are in place, and recorded the new build. The gate runs the command only after it has heard from its runner.
 - An error is never taken for having a lock, for a saved record, or for a build's process being gone.
 
+**What a lost build left** (rule 8)
+- A runner opens the gate only after it has searched for the leftovers of an unfinished build from this boot. It searches only once that build's own process has ended, and never for a build from an earlier boot.
+- The search signals only the processes that it picked, each by its ID and start time. Picking them rightly is only tested.
+- The gate runs the command only after the step that tags it. That step sets or lifts no limit below 2^61 bytes, and two builds of one boot never have the same tag.
+
 **One follow-up** (rule 3)
 - A runner builds at most once, only after taking next.lock, and only if the record that it read under build.lock has no result for its request.
 
-**No jam and no lost save** (rules 5 and 6)
+**No jam and no lost save** (rules 5, 6 and 9)
 - A launcher never writes the record. Its only lock is its mark, which is shared and lies beyond the bytes that runners take in next.lock.
 - A launcher says that it's waiting only after it has started a runner or seen its build.
 - Unless it fails, a runner doesn't leave before it has run a build or seen one that can answer its request.
+- A launcher starts no runner if the record has an unfinished build from this boot, unless it found that it isn't below that build or that the build has ended. Finding its ancestors is only tested.
+
+**Output** (rule 10)
+- A runner records a result only after it has waited for the build, and then for the relay. That the relay has then copied everything is only tested.
 
 **Only tested:**
 - That these steps add up to the rules when processes race and die, and that anyone's wait ever ends.
 - That different commands and folders get different hashes. A hash has 61 bits, so a collision is possible, though very unlikely.
 - That a request and its command reach the runner and the gate unchanged, and that each lock and mark is taken on the right file and kept for long enough.
-- That a killed build's workers are gone before the next build begins.
+- That a killed or lost build's workers are gone before the next build begins, and that nothing else is killed.
+- That the default folder is the same for all of a user's callers in one working folder, and is private (rule 7). The tests run as one user, and overlays are only simulated.
 - The check that a lock file is in place, the record's format, the output and `status`.
 - All that rests on Linux, such as the locks, the clock, what a child inherits and telling whether a process is alive.
 
-**Checked at run time:** the record's checksum, and that only its last run is unfinished. A record that fails counts as damaged.
+**Checked at run time:** the record's checksum, and that only its last run is unfinished. A record that fails counts as damaged. The owner and the mode of /tmp/onebuild-UID are checked on every call that uses it. The limits in package.stet keep onebuild from writing anywhere but its default folders and the one that `--dir` names.
 
 The tests run the launchers and runners on a simulated machine with kills, disk faults and power cuts. The scripts in test/ use real processes, and include the stress demonstration and a queue of 100 different commands with half of their callers suspended.
