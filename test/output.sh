@@ -91,10 +91,10 @@ fi'
 
 # So does a helper of that build, until the next request.
 touch hold
-"$PROGRAM" run sh -c '(sh linger; echo late; touch lived) & echo $PPID > runner; sleep 0.3' 2> err &
+"$PROGRAM" run sh -c '(sh linger; sleep 0.3; echo late; touch lived) & echo $PPID > runner; sh linger' \
+  2> err &
 await test -s runner
 kill -9 $! "$(cat runner)"
-sleep 0.6
 rm hold
 await test -e lived
 
