@@ -42,6 +42,8 @@ pub fn request_build(dir: Path?, command: Words) -> Ending {
     last check_ancestry(_, boot) returned _ and boot == request.arrived.boot
   }
 
+  claim before check_ancestry(latest, _) { last Locks.look returned view and latest == view.record }
+
   // Its request is marked before it can have a build, so that build's run is kept for it.
   claim before start_runner(_, request, _) { Locks.mark(_, request) returned _ }
   claim before View.standing(_, request) { Locks.mark(_, request) returned _ }
