@@ -1,7 +1,7 @@
 # Notes
 
 ## Open questions about the spec
-- **Should builds of two folders that call each other be refused?** If each was begun by a caller of its own, neither is among the other call's ancestors. So both calls are ordinary, and the builds wait for each other until one is killed. Refusing them would need the folders to know of each other's queues.
+None.
 
 ## Rules that must always hold
 1. I'm never handed the result of a build that began before I asked, or of another command.
@@ -14,9 +14,18 @@
 8. When nobody saw how a build ended, all that it left is gone before the next build begins. Its own process is waited for and never killed, and nothing that it didn't start is ever killed.
 9. A build can't jam the queue by calling onebuild from inside itself.
 10. I see all that my build printed before it ended, once and in order, and so does its log.
+11. The build that covers my request is told of every file that I named, or else is full.
+12. Whatever fails or is killed, no file of mine is forgotten until a build that began after I named it has succeeded.
 
 ## Other rules that a user would notice
-- Launchers coordinate only through the two locks. Each recent build also has a log beside them, and no decision depends on a log.
+- Which build covers a request is decided only through the two locks. Owed names are in further files beside them, which decide only what a build is told. Each recent build also has a log there, and no decision depends on a log.
+- Each command, with its working folder, has its own owed names. A name is owed until a build that covers its request succeeds, even if an earlier build had it too. A request with no names is owed a full build in the same way. A failure starts no build by itself.
+- A build's list has just the names that its command is owed, and is never empty. The build is full if that's owed, if over 1,000 names are, if the record has no success of the command since the machine started, or if what was kept is damaged. If names can't be stored, the caller gets a full build or 125.
+- A request that's refused, with 2 or from inside the build, leaves nothing owed. One that gets 125 because its build couldn't be started still does.
+- Once a launcher has printed anything, no kill loses its names, even if its runner is killed too.
+- onebuild leaves a list alone until its build has ended, and nothing that the build does to it changes what's owed.
+- Once nobody is waiting, the next build leaves the folder within a fixed size, logs aside.
+- Builds of two folders that call each other, each begun by a caller of its own, wait for each other until one is killed. That's a limit, and isn't refused.
 - The record may outgrow 16 runs while callers wait, by at most one for each request that was still waiting when the last build began.
 - A build is over when its command's own process ends. A command has to wait for any work that counts as part of it, even when it traps a signal and exits.
 - Requests are the same if their command and working folder are, whatever their variables. So a shared build has those of one of its callers. Other requests take turns and never share a result.
