@@ -120,10 +120,14 @@ pub fn Locks.look(self) -> View {
 pub fn Locks.save(self, latest: Record) {
   // A write that failed is never taken for a saved record.
   claim if succeeds {
-    last Record.encode(latest) returned contents and io.File.write_at(_, 0, contents) returned _
+    last Record.encode(latest) returned encoded and io.File.write_at(_, 0, encoded) returned _
   }
 
-  @build.write_at(0, latest.encode())
+  contents = latest.encode()
+  @build.write_at(0, contents)
+
+  // A crowd can leave the file far longer than the record.
+  if @build.size() > contents.size { @build.resize(contents.size) }
 }
 
 fn Locks.log_path(self, number: Int) -> Path { "{@folder}/build-{number}.log" }

@@ -68,6 +68,13 @@ test "a saved record is seen by others, and so is damage" {
   expect reader.load() is none
 }
 
+test "a short record leaves nothing of a longer one" {
+  locks = Locks.open(".")
+  locks.save(record_in_mid_build())
+  locks.save(Record.new())
+  expect io.read("./build.lock") == Record.new().encode()
+}
+
 test "a lock file that's removed or replaced is noticed" {
   locks = Locks.open(".")
   locks.check_in_place()

@@ -53,6 +53,7 @@ expect_results $late
 is_trimmed() { "$PROGRAM" run true 2> err && [ "$("$PROGRAM" status 2> err | wc -l)" = 16 ]; }
 await is_trimmed
 [ "$(ls "$(state_folder)"/*.log | wc -l)" = 16 ] || fail "the logs weren't trimmed"
+[ "$(wc -c < "$(state_folder)/build.lock")" -le 4096 ] || fail "the record's file didn't shrink"
 
 # No command ran twice.
 sort -n journal > ran
