@@ -193,6 +193,10 @@ pub fn Record.unfinished(self) -> read Run? {
   if run.state is :running(_) { run } else { none }
 }
 
+pub fn Record.has_success(self, job: Job, boot: u64) -> Bool {
+  @runs.any(run => run.job == job and run.began.boot == boot and run.state is :ended(:exited(0)))
+}
+
 pub fn Record.run(self, number: Int) -> read Run {
   @runs.first_where(run => run.number == number) else panic("the number is from this record")
 }
