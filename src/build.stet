@@ -33,15 +33,16 @@ pub type Build {
   pub readonly process: BuildProcess,
 }
 
-// Starts a process that waits at the gate, with both of its output streams going to `log`.
-pub fn prepare(command: Words, log: Path) -> Build {
+// Starts a process that waits at the gate, with both of its output streams going to `log`. `list`
+// is the path of its list of changes, or none for a full build.
+pub fn prepare(command: Words, log: Path, list: Text?) -> Build {
   // Whatever the build orphans becomes this process's child, so its workers can always be found.
   if Exec.adopt_orphans() is :failed(reason) { fail error.other("can't adopt processes: {reason}") }
 
   arguments: List<Text> = ["gate", "--"] + command
   :ok(reading, writing) = Exec.pipe() else fail error.other("can't make a pipe for the output")
   loop {
-    child = start_self(arguments, :pipe, :conn(writing.id()), :same_as_output)
+    child = start_self(arguments, :pipe, :conn(writing.id()), :same_as_output, list: list)
     gate = Exec.stream(child, :input) else panic("the input is a pipe")
     pid = Pid.of(Exec.pid(child)) else panic("a child has an ID until it's waited for")
     if start_time_of(pid) is some(start_time) {
@@ -132,15 +133,22 @@ pub fn is_released() -> Bool {
 }
 
 // Starts another copy of this program. It outlives this one, and has a session of its own, so that
-// a signal to this one's terminal or process group doesn't reach it.
+// a signal to this one's terminal or process group doesn't reach it. Its ONEBUILD_CHANGED is
+// `list`, whatever this one's is.
 pub fn start_self(
   arguments: [Text],
   input: exec.Stdio,
   output: exec.Stdio,
   errors: exec.Stdio,
   name: Setting = "onebuild",
+  list: Text? = none,
 ) -> exec.ChildId {
-  options = exec.Start { input, output, error: errors, group: :new_session, argv0: name }
+  var options = exec.Start { input, output, error: errors, group: :new_session, argv0: name }
+  match list {
+    some(path) => options.env.push(exec.Variable { name: "ONEBUILD_CHANGED", value: path })
+    none => options.settings.push(exec.unset("ONEBUILD_CHANGED"))
+  }
+
   match exec.start_detached(exec.any_program("/proc/self/exe", arguments), options) {
     :started(child) => child
     :not_runnable => fail error.other("can't start another copy of this program")

@@ -5,7 +5,9 @@ import exec
 import net
 import system
 import ./build { Words }
+import ./changes
 import ./display { Display }
+import ./ledger { Notice }
 import ./lineage
 import ./locks { Locks, View }
 import ./machine
@@ -17,7 +19,7 @@ const first_interval = 2ms
 const longest_interval = 50ms
 
 // Returns how the build that covered this request ended.
-pub fn request_build(dir: Path?, command: Words) -> Ending {
+pub fn request_build(dir: Path?, command: Words, notice: Notice) -> Ending {
   // The result is that of a recorded build of this command, which began after this call did.
   claim if succeeds {
     last machine.now returned arrived
@@ -60,14 +62,15 @@ pub fn request_build(dir: Path?, command: Words) -> Ending {
   claim before Disk.lock(_, at, _, mode) { at >= record.job_count and mode is :shared }
   claim never uses Disk.lock except [Locks.mark]
   claim never uses FileControl.flock
-  claim never uses Disk.write_at
+  claim never uses Disk.write_at except [changes.write_draft]
 
-  request = Request { arrived: machine.now(), job: machine.job_of(command) }
+  job = machine.job_of(command)
   place = Place.choose(dir)
   place.make()
   locks = Locks.open(place.folder)
+  check_ancestry(locks.load() else Record.new(), machine.now().boot)
+  request = changes.file_request(place.folder, job, notice)
   locks.mark(request)
-  check_ancestry(locks.look().record, request.arrived.boot)
   var display = Display.new(), runner: exec.ChildId? = none, interval = first_interval
   loop {
     view = locks.look()

@@ -18,8 +18,8 @@ pub data Notice { names: List<Name> }
 // It accounts for each request that arrived before `as_of`, and each build that ended before then.
 pub type Ledger { pub readonly as_of: Instant, pub readonly owed: Map<Job, Set<Name>> }
 
-Notice is Bytes { is_saved = true }
-Ledger is Bytes { is_saved = true }
+pub Notice is Bytes { is_saved = true }
+pub Ledger is Bytes { is_saved = true }
 
 pub fn Ledger.new(as_of: Instant) -> Ledger { Ledger { as_of, owed: Map() } }
 

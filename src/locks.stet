@@ -13,7 +13,7 @@ import io
 import system
 import ./record { Audience, Job, Record, Request, Standing }
 
-pub type Locks { folder: Path, build: io.File, next: io.File }
+pub type Locks { pub readonly folder: Path, build: io.File, next: io.File }
 
 // What a process can tell without taking a lock.
 pub data View { record: Record, is_watched: Bool }

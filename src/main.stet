@@ -3,6 +3,7 @@ import io
 import system
 import ./build { Words }
 import ./launcher
+import ./ledger { Notice }
 import ./place { Place }
 import ./record { BuildProcess, Instant, Job, Pid, Request }
 import ./relay
@@ -19,12 +20,21 @@ data Options {
 }
 
 type Action =
-  | run(program: cli.Setting, arguments: cli.Rest)  // request a build, and exit with its result
-  | status                                          // list the recent builds
+  // request a build, and exit with its result
+  | run(program: cli.Setting, arguments: cli.Rest, Changed)
+  | status  // list the recent builds
   // (internal) see that a request gets a build
   | runner(program: cli.Setting, arguments: cli.Rest, Ticket)
   | gate(program: cli.Setting, arguments: cli.Rest)  // (internal) become a build once it's recorded
   | relay(Source)                                    // (internal) copy a build's output to its log
+
+data Changed {
+  names: List<ChangedName>,  // a file that has changed (with none, the build is full)
+}
+
+type ChangedName = cli.AnyText where is_one_line(it.text()), "can't be empty or have a newline"
+
+fn is_one_line(name: Str) -> Bool { not name.is_empty() and not name.has('\n') }
 
 // The request that a launcher passes to its runner.
 data Ticket { job: Job, boot: u64, nanos: Int }
@@ -33,6 +43,11 @@ data Ticket { job: Job, boot: u64, nanos: Int }
 data Source { pid: Pid, start_time: Int }
 
 Options is cli.Cli { dir as "-d --dir DIR", action as "COMMAND" }
+Changed is cli.Cli { names as "--changed NAME" }
+
+fn Changed.notice(self) -> Notice {
+  Notice { names: @names.map(name => system.raw_name_bytes(name.text())) }
+}
 
 fn Ticket.request(self) -> Request {
   Request { job: @job, arrived: Instant { boot: @boot, nanos: @nanos } }
@@ -44,13 +59,14 @@ fn words(program: cli.Setting, arguments: cli.Rest) -> Words {
 
 fn perform(options: Options) -> u8 {
   // `run` exits with its build's result, or else fails.
-  claim if succeeds and options.action is :run(_, _) {
+  claim if succeeds and options.action is :run(_, _, _) {
     last launcher.request_build returned ending and result == ending.exit_code()
   }
 
   dir = options.dir?.path()
   match options.action {
-    :run(program, arguments) => launcher.request_build(dir, words(program, arguments)).exit_code()
+    :run(program, arguments, changed) =>
+      launcher.request_build(dir, words(program, arguments), changed.notice()).exit_code()
     :status => {
       place = Place.choose(dir)
       io.print_error("onebuild: locks and logs are in {place.folder}")

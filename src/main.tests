@@ -13,9 +13,9 @@ import ./locks
 const build_time = 1s
 
 // The user's sources, and what the builds have done with them.
-shared port Site = Project { save, begin, end, builds, has_overlapped }
+shared port Site = Project { save, begin, end, builds, has_overlapped, hold, is_held }
 
-type Project { version: u8 = 0, built: List<u8> = [], overlapped: Bool = false }
+type Project { version: u8 = 0, built: List<u8> = [], overlapped: Bool = false, held: Bool = false }
 
 fn Project.save(edit self) { @version += 1 }
 
@@ -33,6 +33,10 @@ fn Project.end(edit self, count_at_start: Int) {
 fn Project.builds(self) -> List<u8> { @built }
 fn Project.has_overlapped(self) -> Bool { @overlapped }
 
+// No build ends while they're held.
+fn Project.hold(edit self, held: Bool) { @held = held }
+fn Project.is_held(self) -> Bool { @held }
+
 with Site = Project {}
 
 // A simulated process can't turn into another program, so this plays the command after the gate.
@@ -46,12 +50,33 @@ fn child_main() -> u8 {
   // limit stands in for that. test/gate.sh has the real thing.
   is_released = tasks.limit_waits(20s, () => build.is_released() catch _ { false })
   if not is_released { return build.own_failure }
+  if Env.args().any(word => word == "publish") { return publish() }
   (count, version) = Site.begin()
   print("building version {version}\n")
   if not Env.args().any(word => word == "instant") { _ = tasks.sleep(build_time) }
+  while Site.is_held() { _ = tasks.sleep(100ms) }
   print("done\n")
   Site.end(count)
   version
+}
+
+// The command `publish` prints the names in its list as that stands at the end, or else
+// "everything". It succeeds unless there's a file called broken.
+fn publish() -> u8 {
+  (count, _) = Site.begin()
+  _ = tasks.sleep(build_time)
+  Site.end(count)
+  {
+    print(told())
+    if io.exists("broken") { u8(1) } else { 0 }
+  } catch _ {
+    1
+  }
+}
+
+fn told() -> Text {
+  list = Env.get("ONEBUILD_CHANGED") else return "everything"
+  io.read_text("{list}").lines().join(" ")
 }
 
 // A simulated process can read its input only through Stdin, so this stands in for relay.read_pipe.
@@ -542,7 +567,11 @@ test "a burst whose launchers start together makes two builds at most" with scen
   with_machine(() => {
     Site.save()
     simulate(only: [], () => {
+      // A launcher can stall for longer than a build takes, before it has filed its request.
+      Site.hold(true)
       callers = List.filled_by(5, _ => start_command("run make"))
+      expect scenarios.becomes_true(1m, () => callers.all(caller => caller.stderr() != ""))
+      Site.hold(false)
       for caller in callers { expect result_of(caller) == 1 }
     })
 
@@ -555,6 +584,70 @@ test "a build's process that's killed before it's recorded is replaced" with sce
   with_machine(() => simulate(only: [:process_crash], replay: "crash(Stdin.read, 1)", () => {
     expect result_of(save()) == 1
   }))
+}
+
+// Asks for a build, and names each of these words as changed.
+fn change(names: Str, command: Str = "publish") -> HostProcess {
+  save("run {names.words().map(name => "--changed {name} ").join("")}{command}")
+}
+
+// What the build that covered this caller was told.
+fn told_to(caller: HostProcess) -> Text {
+  expect result_of(caller) is 0 | 1
+  caller.stdout()
+}
+
+// The first build of a command is always full, so these scenes begin after it.
+fn with_site(scene: fn()) {
+  with_machine(() => {
+    expect told_to(change("first")) == "everything"
+    scene()
+  })
+}
+
+test "a build is told the names of all who share it, and no others" with scenarios {
+  with_site(() => {
+    callers = [change("b a"), change("d b"), change("c"), change("d")]
+    expect callers.map(caller => told_to(caller)) == ["a b", "b c d", "b c d", "b c d"]
+    expect told_to(change("e")) == "e"
+    expect Site.builds().size == 4
+  })
+}
+
+test "a request with no names makes the shared build full" with scenarios {
+  with_site(() => {
+    callers = [change("a"), change("b"), change("")]
+    expect callers.map(caller => told_to(caller)) == ["a", "everything", "everything"]
+    expect told_to(change("c")) == "c"
+  })
+}
+
+test "what a failed build was owed goes to the next, which waits to be asked for" with scenarios {
+  with_site(() => {
+    (names, told_next) = each(("a", "a b"), ("", "everything"))
+    write_file("broken", "")
+    expect result_of(change(names)) == 1
+    remove_file("broken")
+    wait(5s)
+    expect Site.builds().size == 2
+    expect told_to(change("b")) == told_next
+    expect told_to(change("c")) == "c"
+  })
+}
+
+test "each command has its own names" with scenarios {
+  with_site(() => {
+    expect told_to(change("a", "publish docs")) == "everything"
+    callers = [change("b"), change("c", "publish docs"), change("d"), change("e", "publish docs")]
+    expect callers.map(caller => told_to(caller)) == ["b", "c e", "d", "c e"]
+  })
+}
+
+test "a name that's empty is refused, and leaves nothing owed" with scenarios {
+  with_site(() => {
+    expect run_command("run --changed a --changed= publish").exit_code == 2
+    expect told_to(change("b")) == "b"
+  })
 }
 
 // The lines that status prints, without their times.

@@ -3,6 +3,7 @@
 // anyone up.
 import system
 import ./build { Build, Words }
+import ./changes
 import ./lineage
 import ./locks { Locks, View }
 import ./machine
@@ -112,7 +113,7 @@ fn run_next(locks: Locks, request: Request, command: Words) {
   }
 
   // What it builds is the command that it was given.
-  claim before build.prepare(words, _) { words == command }
+  claim before build.prepare(words, _, _) { words == command }
 
   // The next lock is handed on once the build can be seen in the record, and before it's waited
   // for.
@@ -158,19 +159,24 @@ fn run_next(locks: Locks, request: Request, command: Words) {
   }
 
   locks.check_in_place()
-  make_room(locks, edit record, request.arrived.boot)
+  began = machine.now()
   number = record.next_number()
-  var child = build.prepare(command, locks.create_log(number))
+  var account = changes.gather(locks, record, began)
+  list = account.write_list(request.job, number)
+  make_room(locks, edit record, request.arrived.boot)
+  account.save(record)
+  var child = build.prepare(command, locks.create_log(number), list?.path)
   record.begin(Run {
     number,
     job: request.job,
-    began: machine.now(),
+    began,
     began_at: Clock.now(),
     label: label_of(command),
     state: :running(child.process),
   })
 
   locks.save(record)
+  account.remove_notices()
 
   // The handoff. Whoever takes the next lock from now on finds this build in the record, and so
   // queues another only for a request that came too late for it.

@@ -1,0 +1,146 @@
+// The files that carry changed names from callers to builds. They lie beside the locks.
+//
+// - request-….names is one request's notice, which its launcher files without taking a lock.
+// - owed.names is the ledger. Before each build, its runner moves the notices into that.
+// - build-N.changed is a build's list. It's a copy, which onebuild never reads.
+import bytes
+import io
+import system
+import unix
+import ./ledger { Ledger, Name, Notice }
+import ./locks { Locks }
+import ./machine
+import ./record { Instant, Job, Record, Request }
+
+// Files a notice, and returns its request.
+//
+// A build that covers the request has to find its notice, however long this process stalls. So the
+// notice is a draft before the request arrives, and a runner removes the drafts after its build
+// begins and before it looks for notices. Either the rename came in time, or it fails and the
+// request arrives anew.
+pub fn file_request(folder: Path, job: Job, notice: Notice) -> Request {
+  draft: Path = "{folder}/request-{Process.pid()}.draft"
+  loop {
+    write_draft(draft, notice)
+    request = Request { job, arrived: machine.now() }
+    io.rename(
+      draft,
+      notice_path(folder, request),
+      durable: false,
+    ) catch io.Error { reason: :missing, .. } {
+      continue
+    }
+
+    return request
+  }
+}
+
+pub fn write_draft(path: Path, notice: Notice) {
+  // This is all that a launcher writes, and it's to a file that it has just made.
+  claim before Disk.write_at(handle, _, _) {
+    any io.create_new returned created { handle == created.handle }
+  }
+
+  io.remove(path, durable: false)
+  draft = io.create_new(path, none)
+
+  // On a full disk this leaves a damaged notice, which gets a full build.
+  draft.write_at(0, ledger.encode(notice)) catch _ {}
+}
+
+// The process ID tells apart two requests that arrive in the same instant.
+fn notice_path(folder: Path, request: Request) -> Path {
+  arrived = request.arrived
+  "{folder}/request-{request.job}-{arrived.boot}-{arrived.nanos}-{Process.pid()}.names"
+}
+
+// Returns none if this isn't the name of a notice.
+fn request_of(file_name: Str) -> Request? {
+  fields = try (try file_name.strip_prefix("request-")).strip_suffix(".names")
+  [job, boot, nanos, _] = fields.split('-').list() else return none
+  arrived = Instant { boot: try boot.to_u64(), nanos: try nanos.to_int() }
+  Request { job: try Job.of(try job.to_int()), arrived }
+}
+
+// What a runner has found for the build that it's about to begin. `notices` are the files that the
+// ledger now accounts for.
+pub type Account { folder: Path, ledger: Ledger, notices: List<Text> }
+
+// Only for the holder of the build lock, once the last build is over and `began` has been read.
+pub fn gather(locks: Locks, latest: Record, began: Instant) -> Account {
+  folder = locks.folder
+  remove_drafts_and_lists(folder)
+  var owed = load_ledger(folder, latest) else Ledger.new(began), notices = List<Text>()
+  for file_name in io.list_names(folder) {
+    request = request_of(file_name) else continue
+
+    // This build doesn't cover it, so it's left for the next.
+    if request.arrived.boot == began.boot and request.arrived.nanos >= began.nanos { continue }
+    match read<Notice>("{folder}/{file_name}") {
+      some(notice) => owed.add(request.job, notice.names)
+      none => owed.owe_full_build(request.job)
+    }
+
+    notices.push(file_name)
+  }
+
+  owed.advance(latest, began)
+  Account { folder, ledger: owed, notices }
+}
+
+// Returns none if it's missing or damaged.
+fn load_ledger(folder: Path, latest: Record) -> Ledger? {
+  var owed = try read<Ledger>("{folder}/owed.names")
+  if latest.runs.last() is some(run) { owed.settle(run) }
+  owed
+}
+
+// Whatever keeps a file from being read, what it held can't be known.
+fn read<T: bytes.Bytes<bytes.Anywhere> + Owned>(path: Path) -> T? {
+  contents = io.read(path) catch _ { return none }
+  ledger.decode<T>(contents)
+}
+
+fn remove_drafts_and_lists(folder: Path) {
+  for file_name in io.list_names(folder) {
+    path: Path = "{folder}/{file_name}"
+    if is_numbered(file_name, "request-", ".draft") { io.remove(path, durable: false) }
+
+    // A build may have put anything in its list's place, and that mustn't stop the next.
+    if is_numbered(file_name, "build-", ".changed") {
+      io.remove_tree(path, durable: false) catch _ {}
+    }
+  }
+}
+
+fn is_numbered(file_name: Str, prefix: Str, suffix: Str) -> Bool {
+  file_name.strip_prefix(prefix)?.strip_suffix(suffix)?.to_u64() is not none
+}
+
+// The list that a build gets. Its path is absolute.
+pub data ChangeList { path: Text, count: Size }
+
+// Returns none if the build is full, as it is if there's no room for its list.
+pub fn Account.write_list(self, job: Job, number: Int) -> ChangeList? {
+  names = try @ledger.list_for(job)
+  path: Path = "{@folder}/build-{number}.changed"
+  {
+    io.create_new(path, none).write_at(0, names.flat_map(name => concat([name, "\n"])))
+    ChangeList { path: io.real_path(path), count: names.size }
+  } catch _ {
+    none
+  }
+}
+
+// `latest` is the record once it has been trimmed, which keeps the ledger as small as the record.
+pub fn Account.save(edit self, latest: Record) {
+  @ledger.advance(latest, @ledger.as_of)
+
+  // If there's no room, the next runner sees that the old ledger has missed a build.
+  io.save("{@folder}/owed.names", ledger.encode(@ledger), durable: false) catch _ {}
+}
+
+// Only once the build is in the record, since until then an old ledger would pass for a whole one.
+pub fn Account.remove_notices(self) {
+  for file_name in @notices { io.remove("{@folder}/{file_name}", durable: false) }
+}
