@@ -706,6 +706,24 @@ test "status lists the recent builds and the follow-up" with scenarios {
   })
 }
 
+test "status counts the names of each build that had a list" with scenarios {
+  with_site(() => {
+    for names in ["a b a", ""] { _ = told_to(change(names)) }
+    write_file("broken", "")
+    _ = told_to(change("c"))
+    _ = change("d e")
+    lines = status_lines()
+    expect lines[..4] == [
+      "build 1 succeeded: publish",
+      "build 2 succeeded: publish (2 changed)",
+      "build 3 succeeded: publish",
+      "build 4 failed with exit code 1: publish (1 changed)",
+    ]
+
+    expect lines[4].contains("is running") and lines[4].ends_with(": publish (3 changed)")
+  })
+}
+
 test "status tells a build that has outlived its runner from one that's gone" with scenarios {
   with_machine(() => {
     save().signal(:kill)

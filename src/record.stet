@@ -33,10 +33,11 @@ pub data Run {
   job: Job,
   began: Instant,
   state: State,
-  // These three are only for people to read.
+  // These four are only for people to read.
   began_at: Moment = Moment.epoch(),
   label: Label = "",
   is_log_whole: Bool = true,
+  changed_count: Size? = none,  // how many names its list had, or none for a full build
 }
 
 // The start of a command line.

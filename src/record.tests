@@ -94,6 +94,7 @@ test "the recent runs fit in a page" {
       state: :running(BuildProcess { pid: most, start_time: most }),
       began_at: Moment.from_seconds(576_460_752_303),
       label: "x".repeat(max_label_bytes),
+      changed_count: Size.largest(),
     })
   }
 

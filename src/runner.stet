@@ -172,6 +172,7 @@ fn run_next(locks: Locks, request: Request, command: Words) {
     began,
     began_at: Clock.now(),
     label: label_of(command),
+    changed_count: list?.count,
     state: :running(child.process),
   })
 

@@ -16,7 +16,8 @@ pub fn report(place: Place) -> Text {
   for run in record.runs {
     began = time.format(run.began_at)
     command = printf.replace_control_chars(run.label)
-    text.add("build {run.number}  {began}  {outcome(run, is_watched)}: {command}\n")
+    changed = if run.changed_count is some(count) { " ({count} changed)" } else { "" }
+    text.add("build {run.number}  {began}  {outcome(run, is_watched)}: {command}{changed}\n")
   }
 
   if locks.is_any_next_taken() { text.add("a follow-up is waiting\n") }
