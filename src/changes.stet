@@ -10,7 +10,7 @@ import unix
 import ./ledger { Ledger, Name, Notice }
 import ./locks { Locks }
 import ./machine
-import ./record { Instant, Job, Record, Request }
+import ./record { Audience, Instant, Job, Record, Request }
 
 // Files a notice, and returns its request.
 //
@@ -67,10 +67,12 @@ fn request_of(file_name: Str) -> Request? {
 pub type Account { folder: Path, ledger: Ledger, notices: List<Text> }
 
 // Only for the holder of the build lock, once the last build is over and `began` has been read.
-pub fn gather(locks: Locks, latest: Record, began: Instant) -> Account {
+// `own` is the runner's request.
+pub fn gather(locks: Locks, latest: Record, own: Request, began: Instant) -> Account {
   folder = locks.folder
   remove_drafts_and_lists(folder)
   var owed = load_ledger(folder, latest) else Ledger.new(began), notices = List<Text>()
+  var filed = List<Request>()
   for file_name in io.list_names(folder) {
     request = request_of(file_name) else continue
 
@@ -82,10 +84,32 @@ pub fn gather(locks: Locks, latest: Record, began: Instant) -> Account {
     }
 
     notices.push(file_name)
+    filed.push(request)
+  }
+
+  for job in owed.owed.keys() {
+    // Whoever is waiting and has no notice has had it removed. A runner can't see its own mark.
+    is_any_missing = gaps(job, owed.as_of, began, filed).any(gap => {
+      locks.is_anyone_waiting(gap) or (own.job == job and gap.from <= own.arrived.nanos < gap.to)
+    })
+
+    if is_any_missing { owed.owe_full_build(job) }
   }
 
   owed.advance(latest, began)
   Account { folder, ledger: owed, notices }
+}
+
+// The job's requests that could have arrived from `since` until `began`, besides those filed.
+fn gaps(job: Job, since: Instant, began: Instant, filed: [Request]) -> List<Audience> {
+  arrivals = filed.filter(request => request.job == job).map(request => request.arrived.nanos)
+  var found = List<Audience>(), from = since.nanos
+  for to in arrivals.sorted() + [began.nanos] {
+    if from < to { found.push(Audience { job, boot: began.boot, from, to }) }
+    from = max(from, to + 1)
+  }
+
+  found
 }
 
 // Returns none if it's missing or damaged.

@@ -650,6 +650,59 @@ test "a name that's empty is refused, and leaves nothing owed" with scenarios {
   })
 }
 
+// The files beside the locks that hold names: the ledger, and then the notices.
+fn kept_files() -> List<Text> {
+  main_host()
+    .run_function(() => io.list_names(state_folder()))
+    .filter(name => name.ends_with(".names"))
+}
+
+type Damage = removed | emptied | garbled
+
+fn damage(name: Str, how: Damage) {
+  path = state_file(name)
+  match how {
+    :removed => remove_file(path)
+    :emptied => write_file(path, "")
+    :garbled => {
+      var contents = scenarios.read_file_bytes(path) else panic("it's there")
+      contents[contents.size - 1] ^= 1
+      write_file(path, contents)
+    }
+  }
+}
+
+test "if any file of names is damaged or removed, the next build is full" with scenarios {
+  with_site(() => {
+    first = change("a")
+    queued = [change("b"), change("c"), change("d")]
+    if each(false, true) {
+      for caller in queued[..2] { caller.signal(:kill) }
+    }
+
+    expect kept_files().size == 4
+    damage(kept_files()[each(0..4)], each(Damage.all))
+    expect told_to(first) == "a" and told_to(queued[2]) == "everything"
+    expect told_to(change("e")) == "e"
+  })
+}
+
+test "a damaged ledger or record makes a full build of each command, until that succeeds"
+    with scenarios {
+  with_site(() => {
+    _ = told_to(change("a", "publish docs"))
+    write_file("broken", "")
+    for command in ["publish docs", "publish"] { expect told_to(change("b", command)) == "b" }
+    damage(each("owed.names", "build.lock"), each(Damage.all))
+    expect told_to(change("c")) == "everything"
+    remove_file("broken")
+    for command in ["publish docs", "publish"] {
+      expect told_to(change("d", command)) == "everything"
+      expect told_to(change("e", command)) == "e"
+    }
+  })
+}
+
 // The lines that status prints, without their times.
 fn status_lines() -> List<Text> {
   run_command("status").stdout

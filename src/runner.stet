@@ -161,7 +161,7 @@ fn run_next(locks: Locks, request: Request, command: Words) {
   locks.check_in_place()
   began = machine.now()
   number = record.next_number()
-  var account = changes.gather(locks, record, began)
+  var account = changes.gather(locks, record, request, began)
   list = account.write_list(request.job, number)
   make_room(locks, edit record, request.arrived.boot)
   account.save(record)
