@@ -13,9 +13,31 @@ import ./locks
 const build_time = 1s
 
 // The user's sources, and what the builds have done with them.
-shared port Site = Project { save, begin, end, builds, has_overlapped, hold, is_held }
+shared port Site = Project {
+  save,
+  begin,
+  end,
+  builds,
+  has_overlapped,
+  hold,
+  is_held,
+  tell,
+  lists,
+  add_runner,
+  runners,
+}
 
-type Project { version: u8 = 0, built: List<u8> = [], overlapped: Bool = false, held: Bool = false }
+type Project {
+  version: u8 = 0,
+  built: List<u8> = [],
+  overlapped: Bool = false,
+  held: Bool = false,
+  told: List<Told> = [],
+  runner_pids: List<Int> = [],
+}
+
+// What a build of `publish` found in its list when it began.
+data Told { is_docs: Bool, names: Text }
 
 fn Project.save(edit self) { @version += 1 }
 
@@ -37,6 +59,12 @@ fn Project.has_overlapped(self) -> Bool { @overlapped }
 fn Project.hold(edit self, held: Bool) { @held = held }
 fn Project.is_held(self) -> Bool { @held }
 
+fn Project.tell(edit self, take told: Told) { @told.push(told) }
+fn Project.lists(self) -> List<Told> { @told }
+
+fn Project.add_runner(edit self, pid: Int) { @runner_pids.push(pid) }
+fn Project.runners(self) -> List<Int> { @runner_pids }
+
 with Site = Project {}
 
 // A simulated process can't turn into another program, so this plays the command after the gate.
@@ -44,6 +72,7 @@ with Site = Project {}
 // command `instant` takes no time.
 fn child_main() -> u8 {
   if Env.args()[0] == "relay" { return relay_main() }
+  if Env.args().any(word => word == "runner") { Site.add_runner(Process.pid()) }
   if Env.args()[0] != "gate" { return main() }
 
   // Linux ends a child's input when its parent is killed. The simulation leaves it open, so a time
@@ -64,9 +93,11 @@ fn child_main() -> u8 {
 // "everything". It succeeds unless there's a file called broken.
 fn publish() -> u8 {
   (count, _) = Site.begin()
-  _ = tasks.sleep(build_time)
-  Site.end(count)
   {
+    Site.tell(Told { is_docs: Env.args().any(word => word == "docs"), names: told() })
+    _ = tasks.sleep(build_time)
+    while Site.is_held() { _ = tasks.sleep(100ms) }
+    Site.end(count)
     print(told())
     if io.exists("broken") { u8(1) } else { 0 }
   } catch _ {
@@ -647,6 +678,157 @@ test "a name that's empty is refused, and leaves nothing owed" with scenarios {
   with_site(() => {
     expect run_command("run --changed a --changed= publish").exit_code == 2
     expect told_to(change("b")) == "b"
+  })
+}
+
+type Page = a | b | c
+type Pages = List<Page> where it.size <= 2
+type Outcome = success | failure | killed | lost
+type Step = ask(is_docs: Bool, pages: Pages, is_killed: Bool) | end(Outcome)
+type Steps = List<Step> where it.size <= 12
+
+// One command's debts, in the ticket's words. The running build covers the first `covered`
+// requests.
+type Debts { has_succeeded: Bool, requests: List<Pages> = [], covered: Size = 0 }
+
+fn Debts.expected(self) -> Text {
+  if not @has_succeeded or @requests.any(pages => pages.is_empty()) { return "everything" }
+  Page.all.filter(page => @requests.any(pages => pages.has(page))).map(page => "{page}").join(" ")
+}
+
+// Those that have exited already are passed over.
+fn kill_runners() {
+  for pid in Site.runners() {
+    _ = main_host().run_function(() => ProcessControl.signal(pid, :kill))
+  }
+}
+
+// Returns false if no build is running.
+fn end_build(outcome: Outcome) -> Bool {
+  line = status_lines().filter(line => line.contains("is running")).first() else return false
+  pid = line.words().get(6)?.trim_suffix(":").to_int() else panic("status names the process")
+  match outcome {
+    :success => {}
+    :failure => write_file("broken", "")
+    :killed => kill_process(pid - unix.first_child_pid)
+    :lost => kill_runners()
+  }
+
+  Site.hold(false)
+  wait(500ms)
+  Site.hold(true)
+  if outcome is :failure { remove_file("broken") }
+  true
+}
+
+test "each build is told just what a plain model says that it's owed" (steps: Steps)
+    with scenarios {
+  set_time_limit(120s)
+  with_site(() => {
+    var model = [Debts { has_succeeded: true }, Debts { has_succeeded: false }], seen = 1
+    Site.hold(true)
+    for step in steps {
+      match step {
+        :ask(is_docs, pages, is_killed) => {
+          names = pages.map(page => "{page}").join(" ")
+          caller = change(names, if is_docs { "publish docs" } else { "publish" })
+          expect scenarios.becomes_true(1s, () => caller.stderr() != "")
+          if is_killed { caller.signal(:kill) }
+          model[Int(is_docs)].requests.push(pages)
+        }
+        :end(outcome) => if end_build(outcome) and outcome is :success {
+          edit debts = model[Int(Site.lists()[seen - 1].is_docs)]
+          debts.requests.remove_range(0, debts.covered)
+          debts.has_succeeded = true
+        }
+      }
+
+      wait(build_time + 200ms)
+      for build in Site.lists()[seen..] {
+        edit debts = model[Int(build.is_docs)]
+        expect build.names == debts.expected()
+        debts.covered = debts.requests.size
+      }
+
+      seen = Site.lists().size
+    }
+
+    Site.hold(false)
+    wait(3 * build_time)
+  })
+}
+
+test "wherever a launcher is suspended, it holds nobody up and its own build has its name"
+    with scenarios {
+  with_site(() => {
+    slow = start_command("run --changed a publish")
+    wait(1ms * each(0..24))
+    slow.signal(:stop)
+    expect told_to(change("b")) is "b" | "a b"
+    slow.signal(:cont)
+    expect told_to(slow) is "a" | "a b"
+    expect told_to(change("c")) == "c"
+  })
+}
+
+test "the names of a waiter that's killed with its runner outlast other commands' builds"
+    with scenarios {
+  with_site(() => {
+    for names in ["a", "b"] { change(names).signal(:kill) }
+    kill_runners()
+    expect told_to(change("c", "publish docs")) == "everything"
+    expect told_to(change("d")) == "a b d"
+  })
+}
+
+// Asks for two builds that fail, under faults. Returns the names of the callers that said anything.
+fn ask_in_vain() -> List<Text> {
+  var given = List<Text>()
+  for (name, caller) in [("a", change("a")), ("b", change("b"))] {
+    code = result_of(caller) else panic("a caller is stuck")
+    expect code == 1 or (code is 125 | 137 | 143 and Sim.has_faults())
+    if caller.stderr().contains("onebuild: build") or caller.stderr().contains("waiting") {
+      given.push(name)
+    }
+  }
+
+  given
+}
+
+test "whichever process dies, no name is forgotten and no build is made full" with scenarios {
+  with_site(() => {
+    write_file("broken", "")
+    given = simulate(only: [:process_crash], () => ask_in_vain())
+    names = told_to(change("c"))
+    expect names.words().has("c") and given.all(name => names.words().has(name))
+    expect Site.lists()[1..].all(build => build.names != "everything")
+  })
+}
+
+test "whatever fails, the next build has every name or else is full" with scenarios {
+  with_site(() => {
+    write_file("broken", "")
+
+    // A power cut here keeps the boot's ID, as no real one does. The next test has a reboot.
+    given = simulate(except: [:slow, :power_loss], () => ask_in_vain())
+    names = told_to(change("c"))
+    expect names == "everything" or (given + ["c"]).all(name => names.words().has(name))
+  })
+}
+
+test "a command's first build after a reboot is full" with scenarios {
+  with_site(() => {
+    write_file("/proc/sys/kernel/random/boot_id", "second boot")
+    expect told_to(change("a")) == "everything"
+    expect told_to(change("b")) == "b"
+  })
+}
+
+test "a build is full once its command's last success has left the record" with scenarios {
+  with_site(() => {
+    (others, names) = each((15, "a"), (16, "everything"))
+    for _ in 0..others { _ = result_of(save("run instant")) }
+    expect told_to(change("a")) == names
   })
 }
 
