@@ -28,11 +28,10 @@ type Action =
   | gate(program: cli.Setting, arguments: cli.Rest)  // (internal) become a build once it's recorded
   | relay(Source)                                    // (internal) copy a build's output to its log
 
+// The rule is on the record, since an AnyText with a rule of its own can't begin with a dash.
 data Changed {
-  names: List<ChangedName>,  // a file that has changed (with none, the build is full)
-}
-
-type ChangedName = cli.AnyText where is_one_line(it.text()), "can't be empty or have a newline"
+  names: List<cli.AnyText>,  // a changed file; with none, the build is full
+} where names.all(name => is_one_line(name.text())), "--changed can't be empty or have a newline"
 
 fn is_one_line(name: Str) -> Bool { not name.is_empty() and not name.has('\n') }
 
