@@ -21,6 +21,7 @@ pub type Caller { pub readonly version: Int, child: exec.Child }
 pub fn Bench.new(program: Str, folder: Path) -> Bench {
   io.save("{folder}/build.sh", build_script, durable: false)
   io.save("{folder}/journal", "", durable: false)
+  io.save("{folder}/successes", "", durable: false)
   io.save("{folder}/site", "0", durable: false)
   Bench { program, folder }
 }
@@ -29,13 +30,10 @@ pub fn Bench.new(program: Str, folder: Path) -> Bench {
 pub fn Bench.save(edit self) -> Caller {
   @version += 1
   io.save("{@folder}/source", "{@version}", durable: false)
-  command = exec.any_program(@program, [
-    "--dir={exec.path_argument("{@folder}/state")}",
-    "run",
-    "sh",
-    exec.path_argument("{@folder}/build.sh"),
-  ])
-
+  var arguments: List<Text> = ["--dir={exec.path_argument("{@folder}/state")}", "run"]
+  for page in judge.pages_of(@version) { arguments += ["--changed", page] }
+  arguments += ["sh", exec.path_argument("{@folder}/build.sh")]
+  command = exec.any_program(@program, arguments)
   options = exec.Start { output: :file(@output_path(@version), :append), error: :same_as_output }
   match exec.start(command, options) {
     :started(child) => Caller { version: @version, child }
@@ -50,6 +48,9 @@ pub fn Bench.release_builds(self) { io.remove("{@folder}/hold", durable: false) 
 
 pub fn Bench.output_of(self, caller: Caller) -> Text { io.read_text(@output_path(caller.version)) }
 pub fn Bench.journal(self) -> Text { io.read_text("{@folder}/journal") }
+
+// A line for each build that succeeded, with its version and what it was told.
+pub fn Bench.successes(self) -> Text { io.read_text("{@folder}/successes") }
 
 pub fn Bench.published(self) -> Int {
   io.read_text("{@folder}/site").trim().to_int() else fail error.other("the site is half written")

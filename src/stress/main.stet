@@ -78,7 +78,7 @@ fn play_round(edit project: Bench, size: Count, weather: Weather, edit rng: rand
 
   // The site is owed the save of any launcher that lived. It's also owed that of one that got as
   // far as saying something, unless its runner may have been killed too.
-  var owed = 0, killed = 0
+  var owed = 0, killed = 0, heard = List<Int>()
   for caller in burst.callers {
     code = caller.exit_code()
     output = project.output_of(caller)
@@ -91,6 +91,8 @@ fn play_round(edit project: Bench, size: Count, weather: Weather, edit rng: rand
     if code is not none or (burst.killed_runners == 0 and not output.is_empty()) {
       owed = caller.version
     }
+
+    if not output.is_empty() { heard.push(caller.version) }
   }
 
   bench.await_quiet()
@@ -98,7 +100,24 @@ fn play_round(edit project: Bench, size: Count, weather: Weather, edit rng: rand
   published = project.published()
   if weather is :calm and builds > 2 { fail Violation.too_many_builds(builds) }
   if published < owed { fail Violation.save_lost(owed, published) }
-  "{size} saves, {builds.with_noun("build", "builds")}, killed {killed} + {burst.killed_runners}, site at {published} of {project.version}"
+  latest = project.version
+  check_names(edit project, heard)
+  "{size} saves, {builds.with_noun("build", "builds")}, killed {killed} + {burst.killed_runners}, site at {published} of {latest}"
+}
+
+// Saves until a build succeeds. By then the names of these versions have to have been built,
+// whatever was killed.
+fn check_names(edit project: Bench, versions: [Int]) {
+  loop {
+    caller = project.save()
+    code = caller.exit_code() else fail error.other("something else killed a launcher")
+    judge.check_caller(caller.version, code, project.output_of(caller))
+    if code == 0 { break }
+  }
+
+  bench.await_quiet()
+  successes = project.successes()
+  for version in versions { judge.check_remembered(version, successes) }
 }
 
 fn play(folder: Path, options: Options) {
@@ -111,7 +130,10 @@ fn play(folder: Path, options: Options) {
     Console.print("{"{round + 1}".pad_start(3)}  {weather.title.pad_end(20)}{summary}")
   }
 
-  Console.print("no overlap, no stale or wrong result, no lost save and no jam")
+  successes = project.successes()
+  listed = successes.lines().count(line => not line.ends_with(" everything"))
+  Console.print("{listed} of the {successes.lines().size} builds that succeeded had a list")
+  Console.print("no overlap, no stale or wrong result, no lost save, no missed file and no jam")
 }
 
 // Whatever the launchers leave behind becomes this program's child, so it can be found and stopped.
