@@ -19,6 +19,22 @@ import ./record { Audience, Instant, Job, Record, Request }
 // begins and before it looks for notices. Either the rename came in time, or it fails and the
 // request arrives anew.
 pub fn file_request(folder: Path, job: Job, notice: Notice) -> Request {
+  // Each try writes a draft, then reads the clock, and then renames.
+  claim before machine.now() {
+    last write_draft(_, notice) returned _ and write_draft.calls.size == machine.now.calls.size + 1
+  }
+
+  claim before io.rename(from, _, _) {
+    last write_draft(from, _) returned _ and write_draft.calls.size == machine.now.calls.size
+  }
+
+  claim if succeeds {
+    result.job == job
+      and last machine.now returned result.arrived
+      and last notice_path(_, result) returned path
+      and last io.rename(_, path, _) returned _
+  }
+
   draft: Path = "{folder}/request-{Process.pid()}.draft"
   loop {
     write_draft(draft, notice)
@@ -62,34 +78,38 @@ fn request_of(file_name: Str) -> Request? {
   Request { job: try Job.of(try job.to_int()), arrived }
 }
 
+// A notice that's in the folder.
+data Filed { file_name: Text, request: Request }
+
 // What a runner has found for the build that it's about to begin. `notices` are the files that the
 // ledger now accounts for.
-pub type Account { folder: Path, ledger: Ledger, notices: List<Text> }
+pub type Account { folder: Path, ledger: Ledger, notices: List<Filed> }
 
 // Only for the holder of the build lock, once the last build is over and `began` has been read.
 // `own` is the runner's request.
 pub fn gather(locks: Locks, latest: Record, own: Request, began: Instant) -> Account {
-  folder = locks.folder
-  remove_drafts_and_lists(folder)
-  var owed = load_ledger(folder, latest) else Ledger.new(began), notices = List<Text>()
-  var filed = List<Request>()
-  for file_name in io.list_names(folder) {
-    request = request_of(file_name) else continue
+  // This is the runner's half of what file_request explains.
+  claim before list_notices(_, moment) { remove_drafts_and_lists returned _ and moment == began }
 
-    // This build doesn't cover it, so it's left for the next.
-    if request.arrived.boot == began.boot and request.arrived.nanos >= began.nanos { continue }
-    match read<Notice>("{folder}/{file_name}") {
-      some(notice) => owed.add(request.job, notice.names)
-      none => owed.owe_full_build(request.job)
-    }
-
-    notices.push(file_name)
-    filed.push(request)
+  // No notice is counted as gathered unless it has been added to the ledger.
+  claim if succeeds {
+    last list_notices returned listed
+      and result.notices == listed
+      and add_notice.calls.size == listed.size
   }
 
+  claim before add_notice(_, _, next) {
+    last list_notices returned listed and listed.get(add_notice.calls.size) == next
+  }
+
+  folder = locks.folder
+  remove_drafts_and_lists(folder)
+  notices = list_notices(folder, began)
+  var owed = load_ledger(folder, latest) else Ledger.new(began)
+  for filed in notices { add_notice(edit owed, folder, filed) }
   for job in owed.owed.keys() {
     // Whoever is waiting and has no notice has had it removed. A runner can't see its own mark.
-    is_any_missing = gaps(job, owed.as_of, began, filed).any(gap => {
+    is_any_missing = gaps(job, owed.as_of, began, notices.map(filed => filed.request)).any(gap => {
       locks.is_anyone_waiting(gap) or (own.job == job and gap.from <= own.arrived.nanos < gap.to)
     })
 
@@ -99,6 +119,31 @@ pub fn gather(locks: Locks, latest: Record, own: Request, began: Instant) -> Acc
   owed.advance(latest, began)
   Account { folder, ledger: owed, notices }
 }
+
+// Leaves out those that came too late for this build, which are for the next.
+fn list_notices(folder: Path, began: Instant) -> List<Filed> {
+  io.list_names(folder)
+    .filter_map(file_name => Filed { file_name, request: try request_of(file_name) })
+    .filter(filed => {
+      filed.request.arrived.boot != began.boot or filed.request.arrived.nanos < began.nanos
+    })
+}
+
+fn add_notice(edit owed: Ledger, folder: Path, filed: Filed) {
+  // Its job gets a list after this only if the notice was read, and each of its names is owed.
+  claim if owed.owed.has(filed.request.job) {
+    last read_notice(_, filed) returned some(notice)
+      and not notice.names.is_empty()
+      and every name in notice.names { ledger.is_listed(owed, filed.request.job, name) }
+  }
+
+  match read_notice(folder, filed) {
+    some(notice) => owed.add(filed.request.job, notice.names)
+    none => owed.owe_full_build(filed.request.job)
+  }
+}
+
+fn read_notice(folder: Path, filed: Filed) -> Notice? { read("{folder}/{filed.file_name}") }
 
 // The job's requests that could have arrived from `since` until `began`, besides those filed.
 fn gaps(job: Job, since: Instant, began: Instant, filed: [Request]) -> List<Audience> {
@@ -166,5 +211,5 @@ pub fn Account.save(edit self, latest: Record) {
 
 // Only once the build is in the record, since until then an old ledger would pass for a whole one.
 pub fn Account.remove_notices(self) {
-  for file_name in @notices { io.remove("{@folder}/{file_name}", durable: false) }
+  for filed in @notices { io.remove("{@folder}/{filed.file_name}", durable: false) }
 }

@@ -23,10 +23,10 @@ pub fn request_build(dir: Path?, command: Words, notice: Notice) -> Ending {
   // The result is that of a recorded build of this command, which began after this call did.
   claim if succeeds {
     last machine.now returned arrived
-      and last machine.job_of(command) returned job
+      and last machine.job_of(command) returned hash
       and last Locks.look returned view
       and any run in view.record.runs {
-        record.is_fresh(run, Request { job, arrived }) and run.state == :ended(result)
+        record.is_fresh(run, Request { job: hash, arrived }) and run.state == :ended(result)
       }
   }
 
@@ -40,11 +40,20 @@ pub fn request_build(dir: Path?, command: Words, notice: Notice) -> Ending {
   }
 
   // A request from inside the running build is never queued, since each would wait for the other.
-  claim before start_runner(_, request, _) {
-    last check_ancestry(_, boot) returned _ and boot == request.arrived.boot
+  // Nor is anything owed to it.
+  claim before start_runner(_, _, _) { check_ancestry returned _ }
+  claim before changes.file_request(_, _, _) { check_ancestry returned _ }
+  claim before check_ancestry(latest, boot) {
+    last machine.now returned present
+      and boot == present.boot
+      and last Locks.load returned loaded
+      and if loaded is some(found) { latest == found } else { latest.runs.is_empty() }
   }
 
-  claim before check_ancestry(latest, _) { last Locks.look returned view and latest == view.record }
+  // The request that it waits for is the one whose notice it filed.
+  claim before Locks.mark(_, marked) { last changes.file_request(_, _, notice) returned marked }
+  claim before Display.wait_behind(_, _) { changes.file_request returned _ }
+  claim before Display.follow(_, _, _) { changes.file_request returned _ }
 
   // Its request is marked before it can have a build, so that build's run is kept for it.
   claim before start_runner(_, request, _) { Locks.mark(_, request) returned _ }

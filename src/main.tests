@@ -802,6 +802,11 @@ test "whichever process dies, no name is forgotten and no build is made full" wi
     names = told_to(change("c"))
     expect names.words().has("c") and given.all(name => names.words().has(name))
     expect Site.lists()[1..].all(build => build.names != "everything")
+
+    // Whatever was half written has been cleared away.
+    left = main_host().run_function(() => io.list_names(state_folder()))
+    expect left.filter(name => not name.starts_with("build-"))
+      == ["build.lock", "next.lock", "owed.names"]
   })
 }
 

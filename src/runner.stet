@@ -3,7 +3,7 @@
 // anyone up.
 import system
 import ./build { Build, Words }
-import ./changes
+import ./changes { Account }
 import ./lineage
 import ./locks { Locks, View }
 import ./machine
@@ -114,6 +114,30 @@ fn run_next(locks: Locks, request: Request, command: Words) {
 
   // What it builds is the command that it was given.
   claim before build.prepare(words, _, _) { words == command }
+
+  // The names are gathered after the build's recorded start, for a build of this request's job.
+  claim before changes.gather(_, _, _, moment) { last machine.now returned moment }
+  claim before Build.release(_) {
+    last Locks.save(_, saved) returned _
+      and saved.runs.last() is some(run)
+      and changes.gather(_, _, _, run.began) returned _
+  }
+
+  claim before build.prepare(_, _, path) {
+    last Account.write_list(_, request.job, _) returned written and path == written?.path
+  }
+
+  // The last build's list is removed only once that build is over.
+  claim before changes.gather(_, _, _, _) {
+    last Locks.try_take_build returned true
+      and last Locks.load returned loaded
+      and (if loaded is some(found) and found.unfinished() is some(orphan) {
+        last machine.is_still_going(checked) returned false and checked == orphan
+      })
+  }
+
+  // A notice is removed only once the next runner would find its names, or know them to be missing.
+  claim before Account.remove_notices(_) { Account.save returned _ and Locks.save returned _ }
 
   // The next lock is handed on once the build can be seen in the record, and before it's waited
   // for.
