@@ -19,13 +19,15 @@ None.
 
 ## Other rules that a user would notice
 - Which build covers a request is decided only through the two locks. Owed names are in further files beside them, which decide only what a build is told. Each recent build also has a log there, and no decision depends on a log.
-- Each command, with its working folder, has its own owed names. A name is owed until a build that covers its request succeeds, even if an earlier build had it too. A request with no names is owed a full build in the same way. A failure starts no build by itself.
-- A build's list has just the names that its command is owed, and is never empty. The build is full if that's owed, if over 1,000 names are, if the record has no success of the command since the machine started, or if what was kept is damaged. If names can't be stored, the caller gets a full build or 125.
+- Each command, with its working folder, has its own owed names. A name that's given again during a build stays owed, even if that build has it and succeeds. A failure starts no build by itself.
+- A list is never empty. If names can't be stored, the caller gets a full build or 125, and never a short list.
 - A request that's refused, with 2 or from inside the build, leaves nothing owed. One that gets 125 because its build couldn't be started still does.
 - Once a launcher has printed anything, no kill loses its names, even if its runner is killed too.
-- onebuild leaves a list alone until its build has ended, and nothing that the build does to it changes what's owed.
+- onebuild leaves a list alone until its build has ended, and removes it before the next. Nothing that the build does to it changes what's owed.
+- A command's success leaves the record once 16 other builds have begun, and its next build is then full. So is each command's first build in a folder that an older onebuild used last.
+- A file of names that's been removed counts as damaged. But the removal of a request's own file is noticed only if its launcher or its runner is still waiting when the next build begins.
+- A request arrives once its names are stored. A launcher that stalls before then may need a later build than those that started with it.
 - Once nobody is waiting, the next build leaves the folder within a fixed size, logs aside.
-- Builds of two folders that call each other, each begun by a caller of its own, wait for each other until one is killed. That's a limit, and isn't refused.
 - The record may outgrow 16 runs while callers wait, by at most one for each request that was still waiting when the last build began.
 - A build is over when its command's own process ends. A command has to wait for any work that counts as part of it, even when it traps a signal and exits.
 - Requests are the same if their command and working folder are, whatever their variables. So a shared build has those of one of its callers. Other requests take turns and never share a result.
@@ -35,7 +37,7 @@ None.
 - Ctrl-C ends only that caller's wait. To stop a build, kill the process that `status` names.
 - There's no time limit, so a build that hangs holds up later requests. One that kills its own runner every time is rebuilt for as long as a caller waits.
 - A request is safe from a kill of its launcher once that has printed anything. If its runner, or the one that's starting its build, is killed too before that build begins, the save may wait for the next request.
-- A build has no terminal and no input. It gets its caller's variables, except those that begin with STET_. A script needs a #! line.
+- A build has no terminal and no input. It gets its caller's variables, except ONEBUILD_CHANGED and those that begin with STET_. A script needs a #! line.
 - A killed build takes with it everything that it started, even a server that it meant to leave. There and after a lost build, a process that the runner may not kill, as under sudo, is given up on after 5 seconds.
 - If a lost build's helper asks for a build of the same folder, the helper is killed but that request's launcher and runner are spared, as rules 4 and 6 need. A build that the lost one asked for in another folder is killed with it, and anyone who shared that gets another.
 - A process that the running build has orphaned still counts as inside it, since the build may be waiting for its output. So a watcher that a build starts is refused until that build has ended. An orphan with no tag (see README.md) isn't known to be inside.

@@ -25,11 +25,11 @@ A caller that had to wait sees this. The build's own output, both streams of it,
 
 onebuild writes nothing in your project. Each user has a private folder of locks and logs for each working folder, under /tmp/onebuild-UID, and `status` says which on standard error. An old .onebuild is left alone.
 
-Users who share a project have to name a folder that they can all write, with `--dir DIR` before the command. So do callers in different working folders whose builds mustn't overlap. All callers have to use the same folder. Give it one of its own, since it overwrites build.lock, next.lock and build-N.log there. Keep it out of what your editor watches and what anything cleans: if it's removed during a build, the next one can overlap that build.
+Users who share a project have to name a folder that they can all write, with `--dir DIR` before the command. So do callers in different working folders whose builds mustn't overlap. All callers have to use the same folder. Give it one of its own, since it overwrites or removes build.lock, next.lock, owed.names, build-N.log, build-N.changed and request-… there. Keep it out of what your editor watches and what anything cleans: if it's removed during a build, the next one can overlap that build.
 
 Requests share a build if they have the same command and working folder, whatever their variables. So put a variable that matters in the command, as in `onebuild run env MODE=prod make`.
 
-A build can't ask for another build of its own folder, since each would wait for the other. That `run` prints `onebuild: called from inside build N`, exits with 125 and queues nothing. A build may call `status`, or `run` for another folder, and its helpers may call `run` once it has ended.
+A build can't ask for another build of its own folder, since each would wait for the other. That `run` prints `onebuild: called from inside build N`, exits with 125 and queues nothing. A build may call `status`, or `run` for another folder, and its helpers may call `run` once it has ended. One limit remains: if builds of two folders call each other, and each was begun by a caller of its own, they wait for each other until one is killed.
 
 | Exit code | Meaning |
 |-|-|
@@ -39,20 +39,55 @@ A build can't ask for another build of its own folder, since each would wait for
 | 125 | onebuild itself failed, as on a full disk, or was called from inside the build |
 | 2 | onebuild's command line is wrong |
 
+## Tell a build which files changed
+
+    onebuild run --changed pages/about.md ./build.sh
+
+`--changed` comes before the program, and may be repeated. Names are no part of the command, so requests share builds as usual. A name is taken as written and never looked up. It can't be empty or have a newline.
+
+A name is *owed* to its command until a build that covers its request succeeds, so the names of a build that fails, is killed or is lost go to the next one too. The build finds the absolute path of a file in ONEBUILD_CHANGED. That lists each owed name once, on a line of its own, sorted by bytes. In `status`, such a build's line ends with ` (N changed)`.
+
+If the variable is unset, the build is *full*, and has to build everything. That happens when:
+- a request that named no files is still owed a build;
+- more than 1,000 different names are owed; or
+- onebuild can't know what's owed, since the record has no success of this command since the machine started, or what it kept is damaged.
+
+This build.sh renders just the pages that changed, and removes those that were deleted:
+
+    #!/bin/sh
+    set -e
+
+    # Put your own renderer in place of cat.
+    update() {
+      html=site/$(basename "$1" .md).html
+      if [ -e "$1" ]; then cat "$1" > "$html"; else rm -f "$html"; fi
+    }
+
+    # Anything but a page, such as a template, may affect them all.
+    if [ -z "$ONEBUILD_CHANGED" ] || grep -qv '^pages/[^/]*\.md$' "$ONEBUILD_CHANGED"; then
+      rm -rf site
+      mkdir site
+      for page in pages/*.md; do update "$page"; done
+    else
+      while IFS= read -r page; do update "$page"; done < "$ONEBUILD_CHANGED"
+    fi
+
 ## The stress demonstration
 
     stress onebuild --rounds 15 --burst 12
 
-It fires bursts at a pretend site whose builds often fail and leave helpers. It kills launchers at random, and in every third round their runners too. It judges by what the builds and callers saw, and exits with 1 at an overlap, a stale or wrong result, an extra build, a lost save or a jam.
+It fires bursts at a pretend site whose builds often fail and leave helpers. Nearly every save names its files. It kills launchers at random, and in every third round their runners too. It judges by what the builds and callers saw, and exits with 1 at an overlap, a stale or wrong result, an extra build, a lost save, a missed file or a jam.
 
 ## How it works
 
-A *launcher* notes when it arrived, hands its request to a background *runner*, and watches the record until a build that began later has ended. It holds no lock that anyone waits for. A runner exits once its request has a build, so none is left when the builds are over.
+A *launcher* files its names, notes when it arrived, hands its request to a background *runner*, and watches the record until a build that began later has ended. It holds no lock that anyone waits for. A runner exits once its request has a build, so none is left when the builds are over.
 
 - **next.lock** picks the one runner that builds next. The others stand by until they see its build in the record. Each waiting request also has a *mark* there, a shared lock on a byte that stands for its command and arrival.
 - **build.lock** is held for the length of a build, and contains the record: the last 16 runs, and any older one whose result is owed to a marked request.
 
-The runner that holds next.lock waits for build.lock, and starts the build's process, which stops at a gate. The runner records that process and the time, lets go of next.lock, opens the gate, and at the end records the result.
+The runner that holds next.lock waits for build.lock, notes the time, gathers the names, and starts the build's process, which stops at a gate. The runner records that process and the time, lets go of next.lock, opens the gate, and at the end records the result.
+
+Each request leaves a *notice* of its names, in a file of its own. Before a build, the runner moves all the notices into the *ledger*, owed.names, and copies its own command's names from there to the build's list. The ledger has only commands with a success in the record, and any other gets a full build. A notice is written as a draft before its request arrives, and then renamed. The runner removes drafts before it looks for notices, so a launcher that was too slow finds its draft gone and arrives anew.
 
 Both of the build's streams are one pipe, and a *relay* process copies that to the log, which callers read at their own pace. The result is recorded only once the relay has caught up. The relay holds no lock and no caller's stream, and stays for as long as the build or a helper has the pipe open. `ps` shows it as `output relay`.
 
@@ -102,7 +137,16 @@ The proofs are about the steps that one process takes, whatever the others and t
 **Output** (rule 10)
 - A runner records a result only after it has waited for the build, and then for the relay. That the relay has then copied everything is only tested.
 
+**Changed files** (rules 11 and 12)
+- A launcher files its notice only after it has checked that it isn't inside the running build, and before it says that it's waiting or which build covers it. It tries to write the draft before it reads its time of arrival, and goes on only once the rename has succeeded.
+- A runner gathers the notices after it has read the start time that it records, and only once the last build is over. It clears the drafts first, and accounts for each notice that it then lists. It removes none until it has tried to save the ledger and has recorded its build.
+- Once a notice is accounted for, all of its names are in the ledger, or else its command is owed a full build. Adding names adds no others, drops none unless it makes the build full, and leaves other commands alone.
+- Settling a build drops a name only if that build was of the name's own command and exited with 0, and never from a ledger that was saved later in the same boot. Trimming the ledger drops just the commands with no success from this boot in the record.
+- The list that's made from the ledger has just the command's names, each once and sorted. There are from 1 to 1,000 of them.
+
 **Only tested:**
+- That the names get from the command line to the build's file unchanged, that listing the folder finds the right drafts and notices, that the ledger is settled and trimmed before each build, and that a file of names that's damaged or removed makes a full build.
+- That a build isn't full without cause, and that the folder stays small.
 - That these steps add up to the rules when processes race and die, and that anyone's wait ever ends.
 - That different commands and folders get different hashes. A hash has 61 bits, so a collision is possible, though very unlikely.
 - That a request and its command reach the runner and the gate unchanged, and that each lock and mark is taken on the right file and kept for long enough.
@@ -111,6 +155,6 @@ The proofs are about the steps that one process takes, whatever the others and t
 - The check that a lock file is in place, the record's format, the output and `status`.
 - All that rests on Linux, such as the locks, the clock, what a child inherits and telling whether a process is alive.
 
-**Checked at run time:** the record's checksum, and that only its last run is unfinished. A record that fails counts as damaged. The owner and the mode of /tmp/onebuild-UID are checked on every call that uses it. The limits in package.stet keep onebuild from writing anywhere but its default folders and the one that `--dir` names.
+**Checked at run time:** the record's checksum, and that only its last run is unfinished. A record that fails counts as damaged. So does a notice or a ledger with a wrong checksum, or a ledger that has missed a build. The owner and the mode of /tmp/onebuild-UID are checked on every call that uses it. The limits in package.stet keep onebuild from writing anywhere but its default folders and the one that `--dir` names.
 
-The tests run the launchers and runners on a simulated machine with kills, disk faults and power cuts. The scripts in test/ use real processes, and include the stress demonstration and a queue of 100 different commands with half of their callers suspended.
+The tests run the launchers and runners on a simulated machine with kills, disk faults and power cuts, and compare each build's list with a plain model's. The scripts in test/ use real processes, and include the stress demonstration and a queue of 100 different commands with half of their callers suspended.
