@@ -1,7 +1,7 @@
 # Notes
 
 ## Open questions about the spec
-None.
+- Does a caller that arrives during a build "sit out" its delay? It can't know at the start whether that build will outlast the delay, so for now it says `waiting MS ms for more requests`, and then `waiting for build N to end`.
 
 ## Rules that must always hold
 1. I'm never handed the result of a build that began before I asked, or of another command.
@@ -16,6 +16,8 @@ None.
 10. I see all that my build printed before it ended, once and in order, and so does its log.
 11. The build that covers my request is told of every file that I named, or else is full.
 12. Whatever fails or is killed, no file of mine is forgotten until a build that began after I named it has succeeded.
+13. With nothing else going on, saves that have the same command and delay, and all arrive within that delay of the first, cost one build.
+14. My request never starts a build before its delay is over.
 
 ## Other rules that a user would notice
 - Which build covers a request is decided only through the two locks. Owed names are in further files beside them, which decide only what a build is told. Each recent build also has a log there, and no decision depends on a log.
@@ -27,6 +29,9 @@ None.
 - A command's success leaves the record once 16 other builds have begun, and its next build is then full. So is each command's first build in a folder that an older onebuild used last.
 - A file of names that's been removed counts as damaged. But the removal of a request's own file is noticed only if its launcher or its runner is still waiting when the next build begins.
 - A request arrives once its names are stored. A launcher that stalls before then may need a later build than those that started with it.
+- A request in its delay holds up nobody, and has no place in the queue yet. So `status` says that a follow-up is waiting only once the delay is over.
+- A delay still counts from the request's arrival if its launcher or its runner is killed, or if a build that covered it is lost.
+- A caller says nothing of its delay if a build already covers it when it first looks.
 - Once nobody is waiting, the next build leaves the folder within a fixed size, logs aside.
 - The record may outgrow 16 runs while callers wait, by at most one for each request that was still waiting when the last build began.
 - A build is over when its command's own process ends. A command has to wait for any work that counts as part of it, even when it traps a signal and exits.
