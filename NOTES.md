@@ -31,6 +31,7 @@
 - A request arrives once its names are stored. A launcher that stalls before then may need a later build than those that started with it.
 - A request in its delay holds up nobody, and has no place in the queue yet. So `status` says that a follow-up is waiting only once the delay is over.
 - A delay still counts from the request's arrival if its launcher or its runner is killed, or if a build that covered it is lost.
+- If `--delay` is given twice, only the last is checked.
 - A caller says nothing of its delay if a build already covers it when it first looks.
 - Once nobody is waiting, the next build leaves the folder within a fixed size, logs aside.
 - The record may outgrow 16 runs while callers wait, by at most one for each request that was still waiting when the last build began.

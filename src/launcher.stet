@@ -12,14 +12,14 @@ import ./lineage
 import ./locks { Locks, View }
 import ./machine
 import ./place { Place }
-import ./record { Ending, Record, Request }
+import ./record { Delay, Ending, Record, Request }
 
 // A launcher looks often at first, so that a quick build is quickly answered.
 const first_interval = 2ms
 const longest_interval = 50ms
 
 // Returns how the build that covered this request ended.
-pub fn request_build(dir: Path?, command: Words, notice: Notice) -> Ending {
+pub fn request_build(dir: Path?, command: Words, notice: Notice, delay: Delay) -> Ending {
   // The result is that of a recorded build of this command, which began after this call did.
   claim if succeeds {
     last machine.now returned arrived
@@ -41,7 +41,7 @@ pub fn request_build(dir: Path?, command: Words, notice: Notice) -> Ending {
 
   // A request from inside the running build is never queued, since each would wait for the other.
   // Nor is anything owed to it.
-  claim before start_runner(_, _, _) { check_ancestry returned _ }
+  claim before start_runner(_, _, _, _) { check_ancestry returned _ }
   claim before changes.file_request(_, _, _) { check_ancestry returned _ }
   claim before check_ancestry(latest, boot) {
     last machine.now returned present
@@ -56,7 +56,7 @@ pub fn request_build(dir: Path?, command: Words, notice: Notice) -> Ending {
   claim before Display.follow(_, _, _) { changes.file_request returned _ }
 
   // Its request is marked before it can have a build, so that build's run is kept for it.
-  claim before start_runner(_, request, _) { Locks.mark(_, request) returned _ }
+  claim before start_runner(_, request, _, _) { Locks.mark(_, request) returned _ }
   claim before View.standing(_, request) { Locks.mark(_, request) returned _ }
   claim before Locks.look(_) { Locks.mark returned _ }
 
@@ -97,7 +97,7 @@ pub fn request_build(dir: Path?, command: Words, notice: Notice) -> Ending {
           }
         } else {
           locks.check_in_place()
-          runner = start_runner(place.folder, request, command)
+          runner = start_runner(place.folder, request, delay, command)
         }
 
         // This comes last, so a launcher that has said anything can be killed at no loss.
@@ -132,13 +132,14 @@ fn check_ancestry(latest: Record, boot: u64) {
 }
 
 // A runner gets none of the caller's streams, which it would keep open if the launcher died.
-fn start_runner(folder: Path, request: Request, command: Words) -> exec.ChildId {
+fn start_runner(folder: Path, request: Request, delay: Delay, command: Words) -> exec.ChildId {
   arguments: List<Text> = [
     "--dir={exec.path_argument(folder)}",
     "runner",
     "--job={request.job}",
     "--boot={request.arrived.boot}",
     "--nanos={request.arrived.nanos}",
+    "--delay={delay}",
     "--",
   ]
 

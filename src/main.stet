@@ -5,7 +5,7 @@ import ./build { Words }
 import ./launcher
 import ./ledger { Notice }
 import ./place { Place }
-import ./record { BuildProcess, Instant, Job, Pid, Request }
+import ./record { BuildProcess, Delay, Instant, Job, Pid, Request }
 import ./relay
 import ./runner
 import ./status
@@ -21,7 +21,7 @@ data Options {
 
 type Action =
   // request a build, and exit with its result
-  | run(program: cli.Setting, arguments: cli.Rest, Changed)
+  | run(program: cli.Setting, arguments: cli.Rest, RunOptions)
   | status  // list the recent builds
   // (internal) see that a request gets a build
   | runner(program: cli.Setting, arguments: cli.Rest, Ticket)
@@ -29,22 +29,23 @@ type Action =
   | relay(Source)                                    // (internal) copy a build's output to its log
 
 // The rule is on the record, since an AnyText with a rule of its own can't begin with a dash.
-data Changed {
+data RunOptions {
   names: List<cli.AnyText>,  // a changed file; with none, the build is full
+  delay: Delay = 0,          // start no build for this many milliseconds
 } where names.all(name => is_one_line(name.text())), "--changed can't be empty or have a newline"
 
 fn is_one_line(name: Str) -> Bool { not name.is_empty() and not name.has('\n') }
 
 // The request that a launcher passes to its runner.
-data Ticket { job: Job, boot: u64, nanos: Int }
+data Ticket { job: Job, boot: u64, nanos: Int, delay: Delay }
 
 // The build's process, as a runner passes it to a relay.
 data Source { pid: Pid, start_time: Int }
 
 Options is cli.Cli { dir as "-d --dir DIR", action as "COMMAND" }
-Changed is cli.Cli { names as "--changed NAME" }
+RunOptions is cli.Cli { names as "--changed NAME", delay as "--delay MS" }
 
-fn Changed.notice(self) -> Notice {
+fn RunOptions.notice(self) -> Notice {
   Notice { names: @names.map(name => system.raw_name_bytes(name.text())) }
 }
 
@@ -64,8 +65,8 @@ fn perform(options: Options) -> u8 {
 
   dir = options.dir?.path()
   match options.action {
-    :run(program, arguments, changed) =>
-      launcher.request_build(dir, words(program, arguments), changed.notice()).exit_code()
+    :run(program, arguments, run) =>
+      launcher.request_build(dir, words(program, arguments), run.notice(), run.delay).exit_code()
     :status => {
       place = Place.choose(dir)
       io.print_error("onebuild: locks and logs are in {place.folder}")
@@ -73,7 +74,12 @@ fn perform(options: Options) -> u8 {
       0
     }
     :runner(program, arguments, ticket) => {
-      runner.serve(Place.choose(dir).folder, ticket.request(), words(program, arguments))
+      runner.serve(
+        Place.choose(dir).folder,
+        ticket.request(),
+        ticket.delay,
+        words(program, arguments),
+      )
       0
     }
     :gate(program, arguments) => build.pass_gate(words(program, arguments))

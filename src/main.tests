@@ -617,6 +617,84 @@ test "a build's process that's killed before it's recorded is replaced" with sce
   }))
 }
 
+test "saves within the first one's delay cost one build, and don't make it longer" with scenarios {
+  with_machine(() => {
+    callers = List.filled_by(12, _ => save("run --delay 1000 make"))
+    wait(400ms)
+    expect Site.builds() == []
+    wait(100ms)
+    expect Site.builds() == [12]
+    for caller in callers { expect result_of(caller) == 12 }
+    wait(5s)
+    expect Site.builds() == [12]
+  })
+}
+
+test "a request that's due sooner builds for one in its delay, which waits no more" with scenarios {
+  with_machine(() => {
+    patient = save("run --delay 60000 make")
+    expect result_of(save(each("run make", "run --delay 200 make"))) == 2
+    expect patient.wait_for_exit(100ms) == 2
+    expect patient.stdout() == "building version 2\ndone\n"
+    expect not main_host().run_function(() => Site.runners().any(pid => Process.is_alive(pid)))
+    wait(1m)
+    expect Site.builds() == [2]
+  })
+}
+
+test "another command neither waits for a delay nor ends it" with scenarios {
+  with_machine(() => {
+    patient = save("run --delay 3000 make")
+    expect save("run make docs").wait_for_exit(build_time + 100ms) == 2
+    Site.save()
+    expect result_of(patient) == 3
+    expect Site.builds() == [2, 3]
+  })
+}
+
+test "time behind a running build counts towards a delay" with scenarios {
+  with_machine(() => {
+    _ = save()
+    (delay, begins_after) = each((500, build_time), (1500, 1500ms))
+    _ = save("run --delay {delay} make")
+    wait(begins_after - 100ms)
+    expect Site.builds() == [1]
+    wait(200ms)
+    expect Site.builds() == [1, 2]
+  })
+}
+
+type Mishap = launcher_killed | runner_killed | build_lost | clock_ahead | clock_back
+
+test "no mishap makes a delay shorter or longer" with scenarios {
+  with_machine(() => {
+    caller = save("run --delay 5000 make")
+    wait(1s)
+    mishap = each(Mishap.all)
+    if mishap is :build_lost { save().signal(:kill) } else { wait(50ms) }
+    wait(100ms)
+    match mishap {
+      :launcher_killed => caller.signal(:kill)
+      :runner_killed | :build_lost => kill_runners()
+      :clock_ahead => scenarios.move_clock(1h)
+      :clock_back => scenarios.move_clock(-1h)
+    }
+
+    before = Site.builds().size
+    wait(3800ms)
+    expect Site.builds().size == before
+    wait(100ms)
+    expect Site.builds().size == before + 1
+  })
+}
+
+test "a delay is a whole number from 0 to 60000" with scenarios {
+  with_machine(() => {
+    expect run_command("run --delay={each("-1", "0.5", "1s", "", "60001")} make").exit_code == 2
+    expect Site.builds() == []
+  })
+}
+
 // Asks for a build, and names each of these words as changed.
 fn change(names: Str, command: Str = "publish") -> HostProcess {
   save("run {names.words().map(name => "--changed {name} ").join("")}{command}")

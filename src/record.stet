@@ -16,6 +16,9 @@ pub const job_count = 1 << 61
 
 pub data Request { job: Job, arrived: Instant }
 
+// For how many milliseconds after its arrival a request starts no build.
+pub type Delay = Int where 0 <= it <= 60_000, "has to be from 0 to 60000 milliseconds"
+
 // With its start time, a process ID names one process even after the ID has been reused.
 pub data BuildProcess { pid: Pid, start_time: Int }
 pub type Pid = Int where it > 0
@@ -92,6 +95,13 @@ fn Run.covers(self, request: Request) -> Bool {
   @job == request.job
     and @began.boot == request.arrived.boot
     and @began.nanos > request.arrived.nanos
+}
+
+// Returns none once the delay is over. Its last instant is still part of it, since a build that
+// began then wouldn't cover a request that arrived then.
+pub fn Request.delay_left(self, delay: Delay, now: Instant) -> Duration? {
+  nanos_left = delay * 1_000_000 - (now.nanos - @arrived.nanos)
+  if nanos_left < 0 { none } else { 1us * (nanos_left / 1000 + 1) }
 }
 
 // The process of an unfinished run, alive or not. Returns none if it's from another boot, when its

@@ -31,6 +31,14 @@ test "a request is answered by the first build that began after it" {
   expect Record {}.standing(request_at(0), true) == :uncovered
 }
 
+test "a delay is over just after its last instant" {
+  left_at = [100, 2_000_100, 2_000_101].map(nanos => {
+    request_at(100).delay_left(2, Instant { boot: 7, nanos })
+  })
+
+  expect left_at == [2001us, 1us, none]
+}
+
 test "a tie, another job or another boot doesn't count" {
   record = record_of([:exited(0)])
   expect record.standing(request_at(100), false) == :uncovered

@@ -8,7 +8,7 @@ import ./lineage
 import ./locks { Locks, View }
 import ./machine
 import ./record {
-  Label, Record, Request, Run, is_fresh, is_in, is_owed, max_label_bytes, recent_count,
+  Delay, Label, Record, Request, Run, is_fresh, is_in, is_owed, max_label_bytes, recent_count,
 }
 
 // Only one runner for each job is next, so it can look more often than those that stand by.
@@ -16,7 +16,7 @@ const poll_interval = 5ms
 const standby_interval = 25ms
 
 // Returns once another runner has begun a build that covers the request, or this one has run it.
-pub fn serve(folder: Path, request: Request, command: Words) {
+pub fn serve(folder: Path, request: Request, delay: Delay, command: Words) {
   // It builds only as the holder of the next lock, and only for a request that needs it.
   claim before run_next(_, served, words) {
     served == request
@@ -36,6 +36,14 @@ pub fn serve(folder: Path, request: Request, command: Words) {
 
   locks = Locks.open(folder)
   locks.mark(request)
+
+  // It sits out the delay without the next lock, so that a request that's due sooner can take that,
+  // and build for both.
+  while delay > 0 and request.delay_left(delay, machine.now()) is some(left) {
+    if locks.look().standing(request) is not :uncovered { return }
+    machine.pause(min(left, standby_interval))
+  }
+
   loop {
     // The lock comes before the look. Only its holder begins a build for this job, so a request
     // that's uncovered now stays so until this runner acts.
