@@ -3,11 +3,12 @@
 import io
 import system
 import ./locks { Locks }
-import ./record { Ending, Run }
+import ./record { Delay, Ending, Run }
 
 const chunk_size = 1 << 16
 
 pub type Display {
+  has_mentioned_delay: Bool = false,
   has_mentioned_wait: Bool = false,
   followed: Run? = none,  // the build whose output is being shown
   log: io.File? = none,   // none if that build's output can't be shown
@@ -15,6 +16,13 @@ pub type Display {
 }
 
 pub fn Display.new() -> Display { Display {} }
+
+// Says once that the request has a delay to sit out, unless it has had a build from the start.
+pub fn Display.wait_out(edit self, delay: Delay) {
+  if delay == 0 or @has_mentioned_delay or @followed is not none { return }
+  @has_mentioned_delay = true
+  Log.line("onebuild: waiting {delay} ms for more requests")
+}
 
 // Says once that the request has to wait for a build that doesn't cover it.
 pub fn Display.wait_behind(edit self, number: Int) {

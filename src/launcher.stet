@@ -100,7 +100,8 @@ pub fn request_build(dir: Path?, command: Words, notice: Notice, delay: Delay) -
           runner = start_runner(place.folder, request, delay, command)
         }
 
-        // This comes last, so a launcher that has said anything can be killed at no loss.
+        // These come last, so a launcher that has said anything can be killed at no loss.
+        display.wait_out(delay)
         if view.is_watched and view.record.unfinished() is some(run) {
           display.wait_behind(run.number)
         }

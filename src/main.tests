@@ -688,6 +688,22 @@ test "no mishap makes a delay shorter or longer" with scenarios {
   })
 }
 
+test "a caller mentions its delay once, and before anything else" with scenarios {
+  with_machine(() => {
+    callers = [save("run --delay 60000 --delay 0 make"), save("run --delay 300 --delay 2000 make")]
+    expect callers[1].stderr().starts_with("onebuild: waiting 2000 ms")
+    expect callers.map(caller => result_of(caller)) == [1, 2]
+    expect callers[0].stderr().lines()
+      == ["onebuild: build 1 covers this request", "onebuild: build 1 failed with exit code 1"]
+    expect callers[1].stderr().lines() == [
+      "onebuild: waiting 2000 ms for more requests",
+      "onebuild: waiting for build 1 to end",
+      "onebuild: build 2 covers this request",
+      "onebuild: build 2 failed with exit code 2",
+    ]
+  })
+}
+
 test "a delay is a whole number from 0 to 60000" with scenarios {
   with_machine(() => {
     expect run_command("run --delay={each("-1", "0.5", "1s", "", "60001")} make").exit_code == 2
@@ -1021,6 +1037,17 @@ test "status lists the recent builds and the follow-up" with scenarios {
 
     write_file(state_file("build.lock"), "what a power cut left")
     expect status_lines() == ["the record is damaged, and the next build will replace it"]
+  })
+}
+
+test "status says nothing of a request until its delay is over" with scenarios {
+  with_machine(() => {
+    _ = save("run --delay 500 make docs")
+    expect status_lines() == ["no builds yet"]
+    _ = save()
+    expect status_lines()[1..] == []
+    wait(500ms)
+    expect status_lines()[1..] == ["a follow-up is waiting"]
   })
 }
 
