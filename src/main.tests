@@ -711,9 +711,86 @@ test "a delay is a whole number from 0 to 60000" with scenarios {
   })
 }
 
+// One thing happens in each turn. A delay ends a little way into a turn, so there are no ties.
+const turn_time = 2s
+type TurnCount = Int where 0 <= it <= 4
+type Turn = ask(delay_turns: TurnCount?, is_killed: Bool) | end_build | rest
+type Turns = List<Turn> where it.size <= 8
+
+test "builds begin just when a plain model of delays says" (turns: Turns) with scenarios {
+  set_time_limit(120s)
+  with_machine(() => {
+    // `due` has the turn in which each request that has no build may start one.
+    var due = List<Int>(), is_building = false, version = u8(0), expected = List<u8>()
+    Site.hold(true)
+    for now, turn in turns {
+      match turn {
+        :ask(delay_turns, is_killed) => {
+          delay = if delay_turns is some(count) { turn_time * count + 300ms } else { 0s }
+          caller = save("run --delay {delay.ms()} make")
+          wait(150ms)
+          if is_killed { caller.signal(:kill) }
+          version += 1
+          due.push(now + (delay_turns else 0))
+        }
+        :end_build => {
+          Site.hold(false)
+          wait(200ms)
+          Site.hold(true)
+          is_building = false
+        }
+        :rest => wait(200ms)
+      }
+
+      if not is_building and due.any(at => at <= now) {
+        expected.push(version)
+        due.clear()
+        is_building = true
+      }
+
+      wait(turn_time - 200ms)
+      expect Site.builds() == expected
+    }
+
+    Site.hold(false)
+  })
+}
+
+test "launchers that start together with a delay make one build" with scenarios {
+  with_machine(() => {
+    Site.save()
+    simulate(only: [], () => {
+      // The delay is long, since a launcher can stall for seconds before it arrives.
+      callers = List.filled_by(3, _ => start_command("run --delay 20000 make"))
+      for caller in callers { expect result_of(caller) == 1 }
+    })
+
+    wait(5s)
+    expect Site.builds() == [1]
+  })
+}
+
+test "whatever fails, no build begins during a delay, and no result is stale" with scenarios {
+  with_machine(() => {
+    simulate(except: [:slow], () => {
+      asked = Clock.monotonic()
+      callers = [save("run --delay 500 make"), save("run --delay 500 make")]
+      while Site.builds().is_empty() and Clock.monotonic() - asked < 1s { wait(10ms) }
+      expect Clock.monotonic() - asked > 500ms
+      for at, caller in callers {
+        code = result_of(caller) else panic("a caller is stuck")
+        expect at + 1 <= code <= 2 or (code is 125 | 137 | 143 and Sim.has_faults())
+      }
+    })
+
+    expect result_of(save()) == 3
+  })
+}
+
 // Asks for a build, and names each of these words as changed.
-fn change(names: Str, command: Str = "publish") -> HostProcess {
-  save("run {names.words().map(name => "--changed {name} ").join("")}{command}")
+fn change(names: Str, command: Str = "publish", delay: Delay = 0) -> HostProcess {
+  option = if delay > 0 { "--delay {delay} " } else { "" }
+  save("run {option}{names.words().map(name => "--changed {name} ").join("")}{command}")
 }
 
 // What the build that covered this caller was told.
@@ -768,6 +845,14 @@ test "each command has its own names" with scenarios {
   })
 }
 
+test "a request's names outlast other commands' builds during its delay" with scenarios {
+  with_site(() => {
+    patient = change("a", delay: 5000)
+    for _ in 0..2 { _ = told_to(change("b", "publish docs")) }
+    expect told_to(patient) == "a"
+  })
+}
+
 test "a name that's empty is refused, and leaves nothing owed" with scenarios {
   with_site(() => {
     expect run_command("run --changed a --changed= publish").exit_code == 2
@@ -778,7 +863,7 @@ test "a name that's empty is refused, and leaves nothing owed" with scenarios {
 type Page = a | b | c
 type Pages = List<Page> where it.size <= 2
 type Outcome = success | failure | killed | lost
-type Step = ask(is_docs: Bool, pages: Pages, is_killed: Bool) | end(Outcome)
+type Step = ask(is_docs: Bool, pages: Pages, is_killed: Bool, is_patient: Bool) | end(Outcome)
 type Steps = List<Step> where it.size <= 12
 
 // One command's debts, in the ticket's words. The running build covers the first `covered`
@@ -823,9 +908,12 @@ test "each build is told just what a plain model says that it's owed" (steps: St
     Site.hold(true)
     for step in steps {
       match step {
-        :ask(is_docs, pages, is_killed) => {
+        :ask(is_docs, pages, is_killed, is_patient) => {
           names = pages.map(page => "{page}").join(" ")
-          caller = change(names, if is_docs { "publish docs" } else { "publish" })
+
+          // That delay outlasts the scene, so only another request's build can cover this one.
+          delay = if is_patient { 60_000 } else { 0 }
+          caller = change(names, if is_docs { "publish docs" } else { "publish" }, delay)
           expect scenarios.becomes_true(1s, () => caller.stderr() != "")
           if is_killed { caller.signal(:kill) }
           model[Int(is_docs)].requests.push(pages)
