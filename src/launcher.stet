@@ -52,8 +52,14 @@ pub fn request_build(dir: Path?, command: Words, notice: Notice, delay: Delay) -
 
   // The request that it waits for is the one whose notice it filed.
   claim before Locks.mark(_, marked) { last changes.file_request(_, _, notice) returned marked }
+  claim before Display.wait_out(_, _) { changes.file_request returned _ }
   claim before Display.wait_behind(_, _) { changes.file_request returned _ }
   claim before Display.follow(_, _, _) { changes.file_request returned _ }
+
+  // Each runner that it starts gets the same arrival and the caller's delay.
+  claim before start_runner(_, request, given, _) {
+    last changes.file_request returned request and given == delay
+  }
 
   // Its request is marked before it can have a build, so that build's run is kept for it.
   claim before start_runner(_, request, _, _) { Locks.mark(_, request) returned _ }
@@ -61,6 +67,7 @@ pub fn request_build(dir: Path?, command: Words, notice: Notice, delay: Delay) -
   claim before Locks.look(_) { Locks.mark returned _ }
 
   // Once it has said anything, it can be killed at no loss: its request has a runner or a build.
+  claim before Display.wait_out(_, _) { start_runner returned _ }
   claim before Display.wait_behind(_, _) { start_runner returned _ }
   claim before Display.follow(_, _, _) {
     last View.standing returned standing and standing is not :uncovered

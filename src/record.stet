@@ -100,8 +100,27 @@ fn Run.covers(self, request: Request) -> Bool {
 // Returns none once the delay is over. Its last instant is still part of it, since a build that
 // began then wouldn't cover a request that arrived then.
 pub fn Request.delay_left(self, delay: Delay, now: Instant) -> Duration? {
+  claim (result is none) == is_past(now, self, delay)
+
+  // A build that begins once it's over leaves out no request that arrived during it.
+  claim every run: Run {
+    every other: Request {
+      if result is none
+          and run.began.nanos >= now.nanos
+          and not is_past(other.arrived, self, delay)
+          and (run.job, run.began.boot) == (other.job, other.arrived.boot) {
+        is_fresh(run, other)
+      }
+    }
+  }
+
   nanos_left = delay * 1_000_000 - (now.nanos - @arrived.nanos)
   if nanos_left < 0 { none } else { 1us * (nanos_left / 1000 + 1) }
+}
+
+// Whether this moment is more than `delay` milliseconds after the request arrived.
+pub spec fn is_past(moment: Instant, request: Request, delay: Delay) -> Bool {
+  moment.nanos > request.arrived.nanos + delay * 1_000_000
 }
 
 // The process of an unfinished run, alive or not. Returns none if it's from another boot, when its

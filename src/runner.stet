@@ -8,7 +8,8 @@ import ./lineage
 import ./locks { Locks, View }
 import ./machine
 import ./record {
-  Delay, Label, Record, Request, Run, is_fresh, is_in, is_owed, max_label_bytes, recent_count,
+  Delay, Label, Record, Request, Run, is_fresh, is_in, is_owed, is_past, max_label_bytes,
+  recent_count,
 }
 
 // Only one runner for each job is next, so it can look more often than those that stand by.
@@ -24,6 +25,17 @@ pub fn serve(folder: Path, request: Request, delay: Delay, command: Words) {
       and last Locks.try_take_next(_, request.job) returned true
       and last View.standing(_, request) returned :uncovered
   }
+
+  // Until its delay is over, it starts no build and takes no lock that another runner waits for.
+  claim before run_next(_, _, _) {
+    delay == 0 or (last machine.now returned present and is_past(present, request, delay))
+  }
+
+  claim before Locks.try_take_next(_, _) {
+    delay == 0 or (last machine.now returned present and is_past(present, request, delay))
+  }
+
+  claim never uses Disk.lock except [Locks.mark, Locks.try_take_next, run_next]
 
   // The run that answers it is kept, however long it takes to look and even if its launcher dies.
   claim before Locks.look(_) { Locks.mark(_, request) returned _ }
