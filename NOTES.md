@@ -27,7 +27,7 @@
 - Once a launcher has printed anything, no kill loses its names, even if its runner is killed too.
 - onebuild leaves a list alone until its build has ended, and removes it before the next. Nothing that the build does to it changes what's owed.
 - A command's success leaves the record once 16 other builds have begun, and its next build is then full. So is each command's first build in a folder that an older onebuild used last.
-- A file of names that's been removed counts as damaged. But the removal of a request's own file is noticed only if its launcher or its runner is still waiting when the next build begins.
+- A file of names that's been removed counts as damaged. But the removal of a request's own file is noticed only if its launcher or its runner is still waiting when the next build begins. If both have died, its names are lost.
 - A request arrives once its names are stored. A launcher that stalls before then may need a later build than those that started with it.
 - A request in its delay holds up nobody, and has no place in the queue yet. So `status` says that a follow-up is waiting only once the delay is over.
 - A delay still counts from the request's arrival if its launcher or its runner is killed, or if a build that covered it is lost.

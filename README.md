@@ -2,7 +2,7 @@
 
 Folds a burst of rebuild requests into one run and at most one follow-up, using two file locks and no daemon. It's for Linux.
 
-Put `onebuild run` in front of your build command. The first request builds at once, and everyone who arrives meanwhile shares a single follow-up. Each caller sees the output of the build that covers it, and exits with that build's result.
+Put `onebuild run` in front of your build command. The first request builds at once, unless it has a `--delay`, and everyone who arrives meanwhile shares a single follow-up. Each caller sees the output of the build that covers it, and exits with that build's result.
 
 ## Build it and try it
 
@@ -72,6 +72,14 @@ This build.sh renders just the pages that changed, and removes those that were d
       while IFS= read -r page; do update "$page"; done < "$ONEBUILD_CHANGED"
     fi
 
+## Wait for the rest of a burst
+
+    onebuild run --delay 300 --changed pages/about.md ./build.sh
+
+With `--delay MS`, a request starts no build until MS milliseconds after it arrived, so the saves that arrive meanwhile cost one build and not two. Choose a delay a little longer than your editor takes from the first save of a burst to the last, and no longer, since a lone save waits that long too.
+
+`--delay` comes before the program. MS is a whole number from 0 to 60000, and 0 is the same as none. The caller sees `onebuild: waiting 300 ms for more requests` on standard error. Later requests don't make the wait longer, and time behind a running build counts towards it. The delay is no part of the command: if another request starts a build of that command sooner, the caller gets that build's output and result, and doesn't sit out the rest.
+
 ## The stress demonstration
 
     stress onebuild --rounds 15 --burst 12
@@ -84,6 +92,8 @@ A *launcher* files its names, notes when it arrived, hands its request to a back
 
 - **next.lock** picks the one runner that builds next. The others stand by until they see its build in the record. Each waiting request also has a *mark* there, a shared lock on a byte that stands for its command and arrival.
 - **build.lock** is held for the length of a build, and contains the record: the last 16 runs, and any older one whose result is owed to a marked request.
+
+A runner sits out its request's delay before it tries for next.lock, and watches the record meanwhile. So a request that's due sooner goes ahead, and builds for both.
 
 The runner that holds next.lock waits for build.lock, notes the time, gathers the names, and starts the build's process, which stops at a gate. The runner records that process and the time, lets go of next.lock, opens the gate, and at the end records the result.
 
@@ -144,7 +154,12 @@ The proofs are about the steps that one process takes, whatever the others and t
 - Settling a build drops a name only if that build was of the name's own command and exited with 0, and never from a ledger that was saved later in the same boot. Trimming the ledger drops just the commands with no success from this boot in the record.
 - The list that's made from the ledger has just the command's names, each once and sorted. There are from 1 to 1,000 of them.
 
+**Delays** (rules 13 and 14)
+- A runner with a delay neither tries for next.lock nor goes on to build until it has read a time that's more than that delay after its request arrived. Until then its only lock is its mark.
+- A build that begins at that time or later counts as beginning after every request of its command and boot that arrived within the delay.
+
 **Only tested:**
+- That a delay gets from the command line to the runner unchanged, that the build begins promptly once it's over, that another's build cuts it short, and that a burst then costs just one build.
 - That the names get from the command line to the build's file unchanged, that listing the folder finds the right drafts and notices, that the ledger is settled and trimmed before each build, and that a file of names that's damaged or removed makes a full build.
 - That a build isn't full without cause, and that the folder stays small.
 - That these steps add up to the rules when processes race and die, and that anyone's wait ever ends.
@@ -152,9 +167,9 @@ The proofs are about the steps that one process takes, whatever the others and t
 - That a request and its command reach the runner and the gate unchanged, and that each lock and mark is taken on the right file and kept for long enough.
 - That a killed or lost build's workers are gone before the next build begins, and that nothing else is killed.
 - That the default folder is the same for all of a user's callers in one working folder, and is private (rule 7). The tests run as one user, and overlays are only simulated.
-- The check that a lock file is in place, the record's format, the output and `status`.
+- The check that a lock file is in place, the record's format, the output, the messages and `status`.
 - All that rests on Linux, such as the locks, the clock, what a child inherits and telling whether a process is alive.
 
 **Checked at run time:** the record's checksum, and that only its last run is unfinished. A record that fails counts as damaged. So does a notice or a ledger with a wrong checksum, or a ledger that has missed a build. The owner and the mode of /tmp/onebuild-UID are checked on every call that uses it. The limits in package.stet keep onebuild from writing anywhere but its default folders and the one that `--dir` names.
 
-The tests run the launchers and runners on a simulated machine with kills, disk faults and power cuts, and compare each build's list with a plain model's. The scripts in test/ use real processes, and include the stress demonstration and a queue of 100 different commands with half of their callers suspended.
+The tests run the launchers and runners on a simulated machine with kills, disk faults and power cuts, and compare each build's list, and when delayed builds begin, with plain models. The scripts in test/ use real processes, and include the stress demonstration and a queue of 100 different commands with half of their callers suspended.
