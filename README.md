@@ -118,58 +118,63 @@ What a lost build left is found by its *tag*, which every process inherits: soft
 
 ## What's proved and what's tested
 
-The proofs are about the steps that one process takes, whatever the others and the system do.
+No rule is proved from end to end. The proofs are about the steps that one process takes, whatever the others and the system do. That those steps add up to the rules when processes race and die is only tested, and so is that anyone's wait ever ends.
 
-**Results** (rules 1 and 4 in NOTES.md)
-- A launcher's result is that of a recorded build, with the same hash of its command and folder, whose recorded start is after the launcher's arrival. Of those in the record, it's the first that has a result.
-- A runner records the ending that the system reported for its own build, and `run` exits with the code for the ending that its launcher found. Only a build that exited with 0 maps to 0, and onebuild's own failures never do.
-- A launcher and a runner each mark their request before they look for its build. A runner drops a run only if it isn't among the last 16, and it found no mark for any request of this boot that's owed its result. If it finds no marks, it drops all but those 16.
-- A look asks about the build lock before it reads the record, and one bad read is never taken for damage.
+Each heading below is a rule, with its number in NOTES.md, and under it is the part that's proved. "How it works" explains words such as *runner* and *ledger*.
 
-**No overlap** (rule 2)
+**I get the result of my own build, and never a stale one** (rules 1 and 4)
+- A launcher's result comes from a recorded build that began after its request arrived, and has the same hash of its command and folder. It's the first such build in the record that has a result.
+- A runner records the ending that the system reported for its build, and `run` exits with the code for the ending that it found. Once its command line is accepted, `run` exits with 0 only if the build's process did.
+- A launcher and a runner each mark their request before they look for its build. A runner drops a run from the record only if it's older than the last 16, and it found no mark of a request that's waiting for that result. If it finds no marks, it keeps just those 16.
+- A process asks whether build.lock is held before it reads the record, so that a build that has just ended doesn't look lost. It never calls the record damaged after just one bad read.
+
+**Two builds never run at once** (rule 2)
 - A runner opens the gate only after it has taken build.lock, seen any unfinished build in the record end, then checked that the lock files are in place, and recorded the new build. The gate runs the command only after it has heard from its runner.
-- An error is never taken for having a lock, for a saved record, or for a build's process being gone.
+- An error is never taken to mean that a lock was won, that the record is saved, or that a build's process is gone.
 
-**What a lost build left** (rule 8)
-- A runner opens the gate only after it has searched for the leftovers of an unfinished build from this boot. It searches only once that build's own process has ended, and never for a build from an earlier boot.
-- The search signals only the processes that it picked, each by its ID and start time. Picking them rightly is only tested.
-- The gate runs the command only after the step that tags it. That step sets or lifts no limit below 2^61 bytes, and two builds of one boot never have the same tag.
+**What a lost build left is gone before the next begins** (rule 8)
+- A runner searches for what a lost build left before it opens the gate. It searches only once that build's own process has ended, and never for a build from before a reboot.
+- The search signals only the processes that it picked, each by its ID and start time.
+- Tagging a build sets or lifts no limit below 2^61 bytes, and no two builds of one boot have the same tag.
 
-**One follow-up** (rule 3)
+**Those who ask during a build share one follow-up** (rule 3)
 - A runner builds at most once, only after taking next.lock, and only if the record that it read under build.lock has no result for its request.
 
-**No jam and no lost save** (rules 5, 6 and 9)
-- A launcher never writes the record. Its only lock is its mark, which is shared and lies beyond the bytes that runners take in next.lock.
+**Nobody jams the queue, and my last save is built** (rules 5, 6 and 9)
+- A launcher never writes the record. Its only lock is its mark, which is in no runner's way.
 - A launcher says that it's waiting only after it has started a runner or seen its build.
-- Unless it fails, a runner doesn't leave before it has run a build or seen one that can answer its request.
-- A launcher starts no runner if the record has an unfinished build from this boot, unless it found that it isn't below that build or that the build has ended. Finding its ancestors is only tested.
+- Unless it fails, a runner stays until it has run a build or seen one that can answer its request.
+- A launcher checks whether it's inside the running build, and starts no runner if it finds that it is.
 
-**Output** (rule 10)
-- A runner records a result only after it has waited for the build, and then for the relay. That the relay has then copied everything is only tested.
+**I see all that my build printed** (rule 10)
+- A runner records a result only after it has waited for the build, and then for the relay.
 
-**Changed files** (rules 11 and 12)
-- A launcher files its notice only after it has checked that it isn't inside the running build, and before it says that it's waiting or which build covers it. It tries to write the draft before it reads its time of arrival, and goes on only once the rename has succeeded.
-- A runner gathers the notices after it has read the start time that it records, and only once the last build is over. It clears the drafts first, and accounts for each notice that it then lists. It removes none until it has tried to save the ledger and has recorded its build.
-- Once a notice is accounted for, all of its names are in the ledger, or else its command is owed a full build. Adding names adds no others, drops none unless it makes the build full, and leaves other commands alone.
-- Settling a build drops a name only if that build was of the name's own command and exited with 0, and never from a ledger that was saved later in the same boot. Trimming the ledger drops just the commands with no success from this boot in the record.
+**My build is told of my files, and none is forgotten** (rules 11 and 12)
+- A launcher files its notice after it has checked that it isn't inside the running build, and before it says that it's waiting or which build covers it. It tries to write the draft, then notes its arrival, and goes on only once the draft has been renamed.
+- A runner gathers the notices only once the last build is over, and after it has noted its own build's start. It clears the drafts first, and takes in each notice that it then lists. It removes none until it has tried to save the ledger and has recorded its build.
+- Taking in a notice puts all of its names in the ledger, or else makes that command's next build full. Adding names adds no others, drops none unless it makes the build full, and leaves other commands alone.
+- When a build's result is applied to the ledger, a name is dropped only if its own command succeeded, or if that command's next build is made full. A success clears nothing from a ledger that's dated later in the same boot.
+- Trimming the ledger drops just the commands that have no success from this boot in the record, and so get a full build.
 - The list that's made from the ledger has just the command's names, each once and sorted. There are from 1 to 1,000 of them.
 
-**Delays** (rules 13 and 14)
-- A runner with a delay neither tries for next.lock nor goes on to build until it has read a time that's more than that delay after its request arrived. Until then its only lock is its mark.
-- A build that begins at that time or later counts as beginning after every request of its command and boot that arrived within the delay.
+**My request starts no build during its delay, and a burst costs one build** (rules 13 and 14)
+- A runner neither tries for next.lock nor builds until the clock shows that its request's delay is over. Until then its only lock is its mark.
+- A build that begins once the delay is over covers every request for its command that arrived during the delay.
 
 **Only tested:**
+- That a wrong command line exits with 2, and a command that can't be run with 126 or 127.
 - That a delay gets from the command line to the runner unchanged, that the build begins promptly once it's over, that another's build cuts it short, and that a burst then costs just one build.
-- That the names get from the command line to the build's file unchanged, that listing the folder finds the right drafts and notices, that the ledger is settled and trimmed before each build, and that a file of names that's damaged or removed makes a full build.
-- That a build isn't full without cause, and that the folder stays small.
-- That these steps add up to the rules when processes race and die, and that anyone's wait ever ends.
-- That different commands and folders get different hashes. A hash has 61 bits, so a collision is possible, though very unlikely.
+- That the names get from the command line to the build's file unchanged. That includes finding the right drafts and notices, and that a runner applies the right result to the ledger, trims it and changes it in no other way.
+- That a file of names that's damaged or removed makes a full build, that a build isn't full without cause, and that the folder stays small.
+- That different commands and folders get different hashes. A hash has 61 bits, so a collision by chance is very unlikely. But a new working folder can get the hash of a removed one, and with `--dir` its first build may then not be full. That's an open bug, in REVIEWS.md.
 - That a request and its command reach the runner and the gate unchanged, and that each lock and mark is taken on the right file and kept for long enough.
-- That a killed or lost build's workers are gone before the next build begins, and that nothing else is killed.
+- That a build gets its tag, that a killed or lost build's workers are gone before the next build begins, and that nothing else is killed.
+- That a launcher can tell whether it's inside a build.
 - That the default folder is the same for all of a user's callers in one working folder, and is private (rule 7). The tests run as one user, and overlays are only simulated.
-- The check that a lock file is in place, the record's format, the output, the messages and `status`.
+- That all of a build's output reaches its log and its callers.
+- The check that a lock file is in place, the record's format, the messages and `status`.
 - All that rests on Linux, such as the locks, the clock, what a child inherits and telling whether a process is alive.
 
-**Checked at run time:** the record's checksum, and that only its last run is unfinished. A record that fails counts as damaged. So does a notice or a ledger with a wrong checksum, or a ledger that has missed a build. The owner and the mode of /tmp/onebuild-UID are checked on every call that uses it. The limits in package.stet keep onebuild from writing anywhere but its default folders and the one that `--dir` names.
+**Checked at run time:** the record's checksum, and that only its last run is unfinished. A record that fails counts as damaged and is replaced, so a build that has outlived its runner is then forgotten, and the next can overlap it. A notice or a ledger with a wrong checksum counts as damaged too, as does a ledger that has missed a build. The owner and the mode of /tmp/onebuild-UID are checked on every call that uses it. The limits in package.stet keep onebuild from writing anywhere but its default folders and the one that `--dir` names.
 
 The tests run the launchers and runners on a simulated machine with kills, disk faults and power cuts, and compare each build's list, and when delayed builds begin, with plain models. The scripts in test/ use real processes, and include the stress demonstration and a queue of 100 different commands with half of their callers suspended.
