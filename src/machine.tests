@@ -2,18 +2,48 @@ import system { FakeDisk }
 
 with Fs, Disk, FileInfo, FileControl = FakeDisk.new()
 
+// All that a file system says of which folder this is. A new folder can get a removed one's inode.
+data Numbers { device: Int, inode: Int, created: Int? = none }
+
 // The job of a command whose working folder has these numbers.
-fn job_in(device: Int, inode: Int, command: Words) -> Job {
+fn job_in(folder: Numbers, command: Words) -> Job {
   here = file_details.metadata(".", true) else panic("there's a working folder")
-  FileInfo.stat.answer_next(:ok(unix.Metadata { ..here, device, inode }))
+  Fs.write_file("/proc/self/mountinfo", "2 1 8:1 / / rw - ext4 /dev/sda1 rw")
+  FileInfo.stat.answer_next(:ok(unix.Metadata {
+    ..here,
+    device: folder.device,
+    inode: folder.inode,
+  }))
+
+  FileInfo.id_of.answer_next(:ok(unix.FileIdentity { mount: 2, created: folder.created }))
   job_of(command)
 }
 
+const blog = Numbers { device: 1, inode: 1 }
+
+test "two requests are one job only if nothing tells their folders apart" (
+  first: Numbers,
+  other: Numbers,
+) {
+  second = each(
+    other,
+    Numbers { ..first, device: other.device },
+    Numbers { ..first, inode: other.inode },
+    Numbers { ..first, created: other.created },
+    Numbers { ..first, device: first.inode, inode: first.device },
+  )
+
+  expect (job_in(first, ["make"]) == job_in(second, ["make"])) == (first == second)
+}
+
 test "two requests are one job only if they're from one folder" {
-  folders = [(1, 23), (1, 24), (2, 23), (12, 3), (23, 1)]
+  folders = [(1, 23), (1, 24), (2, 23), (12, 3), (23, 1)].map(((device, inode)) => Numbers {
+    device,
+    inode,
+  })
+
   (first, second) = (each(folders), each(folders))
-  expect (job_in(first.0, first.1, ["make"]) == job_in(second.0, second.1, ["make"]))
-    == (first == second)
+  expect (job_in(first, ["make"]) == job_in(second, ["make"])) == (first == second)
 }
 
 test "a change to the folder's contents doesn't make another job" {
@@ -41,15 +71,15 @@ test "two requests are one job only if their words are the same" {
 
   // An argument can have any byte but zero, so none of the others may stand for a gap.
   for code in u8(1)..128 { commands.push(["x", "a{Char(code)}b"]) }
-  expect Set.of(commands.map(command => job_in(1, 1, command))).size == commands.size
+  expect Set.of(commands.map(command => job_in(blog, command))).size == commands.size
 }
 
 test "jobs use all 61 bits, so that two hardly ever collide" {
   var seen = u64(0)
-  for at in 0..100 { seen |= u64(job_in(1, 1, ["make", "{at}"])) }
+  for at in 0..100 { seen |= u64(job_in(blog, ["make", "{at}"])) }
   expect seen == (1 << 61) - 1
 }
 
 test "a folder's number doesn't run into the command" {
-  expect job_in(1, 1, ["2to3"]) != job_in(1, 12, ["to3"])
+  expect job_in(blog, ["2to3"]) != job_in(Numbers { ..blog, inode: 12 }, ["to3"])
 }
