@@ -1,7 +1,7 @@
 # Notes
 
 ## Open questions about the spec
-- Does a caller that arrives during a build "sit out" its delay? It can't know at the start whether that build will outlast the delay, so for now it says `waiting MS ms for more requests`, and then `waiting for build N to end`.
+None.
 
 ## Rules that must always hold
 1. I'm never handed the result of a build that began before I asked, or of another command.
@@ -18,6 +18,7 @@
 12. Whatever fails or is killed, no file of mine is forgotten until a build that began after I named it has succeeded.
 13. With nothing else going on, saves that have the same command and delay, and all arrive within that delay of the first, cost one build.
 14. My request never starts a build before its delay is over.
+15. My project's first build is full, whatever was there before.
 
 ## Other rules that a user would notice
 - Which build covers a request is decided only through the two locks. Owed names are in further files beside them, which decide only what a build is told. Each recent build also has a log there, and no decision depends on a log.
@@ -27,17 +28,18 @@
 - Once a launcher has printed anything, no kill loses its names, even if its runner is killed too.
 - onebuild leaves a list alone until its build has ended, and removes it before the next. Nothing that the build does to it changes what's owed.
 - A command's success leaves the record once 16 other builds have begun, and its next build is then full. So is each command's first build in a folder that an older onebuild used last.
+- A renamed project keeps its successes and its owed names.
 - A file of names that's been removed counts as damaged. But the removal of a request's own file is noticed only if its launcher or its runner is still waiting when the next build begins. If both have died, its names are lost.
 - A request arrives once its names are stored. A launcher that stalls before then may need a later build than those that started with it.
 - A request in its delay holds up nobody, and has no place in the queue yet. So `status` says that a follow-up is waiting only once the delay is over.
 - A delay still counts from the request's arrival if its launcher or its runner is killed, or if a build that covered it is lost.
 - If `--delay` is given twice, only the last is checked.
-- A caller says nothing of its delay if a build already covers it when it first looks.
+- A caller says nothing of its delay if a build already covers it when it first looks. One that arrives during a build mentions its delay, and then that build.
 - Once nobody is waiting, the next build leaves the folder within a fixed size, logs aside.
 - The record may outgrow 16 runs while callers wait, by at most one for each request that was still waiting when the last build began.
 - A build is over when its command's own process ends. A command has to wait for any work that counts as part of it, even when it traps a signal and exits.
 - Requests are the same if their command and working folder are, whatever their variables. So a shared build has those of one of its callers. Other requests take turns and never share a result.
-- The default folder is the same whatever the caller's variables, and by whichever path the working folder was reached, even after a rename. A working folder that's removed and made again is another one, though on an overlay file system it may inherit a removed one's list of runs. One that contains /tmp has its default under /var/tmp.
+- The default folder is the same whatever the caller's variables, and by whichever path the working folder was reached, even after a rename. A working folder that's removed and made again is another one, within the limit that README.md gives. One that contains /tmp has its default under /var/tmp.
 - If /tmp/onebuild-UID is another user's, is open to others or isn't a folder, `run` and `status` fail with 125. onebuild never removes a default folder, but whatever clears /tmp does.
 - If the folder of locks itself is removed, callers whose build has begun still get its result, though perhaps not its output, and those that are queued exit with 125. A newcomer's build may overlap the old one.
 - Ctrl-C ends only that caller's wait. To stop a build, kill the process that `status` names.

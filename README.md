@@ -52,6 +52,8 @@ If the variable is unset, the build is *full*, and has to build everything. That
 - more than 1,000 different names are owed; or
 - onebuild can't know what's owed, since the record has no success of this command since the machine started, or what it kept is damaged.
 
+A renamed project keeps its success and its names. A copied one, or one that's removed and made again, is new, so its first build is full. onebuild tells a new folder from a removed one by its time of creation. It can't on an overlay, as in a container, on a file system that keeps no such time (`stat -c %W .` prints 0), or if you may not read the folder. There a new project may inherit a removed one's success, so **run its first build with no `--changed`**, until that has succeeded. Do the same if you empty a project's folder and fill it again, since that's still the same folder.
+
 This build.sh renders just the pages that changed, and removes those that were deleted:
 
     #!/bin/sh
@@ -166,7 +168,7 @@ Each heading below is a rule, with its number in NOTES.md, and under it is the p
 - That a delay gets from the command line to the runner unchanged, that the build begins promptly once it's over, that another's build cuts it short, and that a burst then costs just one build.
 - That the names get from the command line to the build's file unchanged. That includes finding the right drafts and notices, and that a runner applies the right result to the ledger, trims it and changes it in no other way.
 - That a file of names that's damaged or removed makes a full build, that a build isn't full without cause, and that the folder stays small.
-- That different commands and folders get different hashes. A hash has 61 bits, so a collision by chance is very unlikely. But a new working folder can get the hash of a removed one, and with `--dir` its first build may then not be full. That's an open bug, in REVIEWS.md.
+- That different commands and folders get different hashes. A hash has 61 bits, so a collision by chance is very unlikely. That includes a new folder with a removed one's inode (rule 15).
 - That a request and its command reach the runner and the gate unchanged, and that each lock and mark is taken on the right file and kept for long enough.
 - That a build gets its tag, that a killed or lost build's workers are gone before the next build begins, and that nothing else is killed.
 - That a launcher can tell whether it's inside a build.

@@ -1,11 +1,11 @@
 // What all the processes on this machine can agree on: the time, which job a command is, and
 // whether a build is alive.
-import file_details
 import io
 import tasks
 import unix
 import xxh
 import ./build { Words }
+import ./identity
 import ./record { Instant, Job, Run }
 
 pub fn now() -> Instant {
@@ -19,10 +19,10 @@ pub fn pause(time: Duration) {
 
 // The working folder counts by its identity, however the caller reached it.
 pub fn job_of(command: Words) -> Job {
-  here = file_details.metadata(".", true) else fail io.error(".", :missing)
+  here = identity.of(".") catch io.Error { reason: :denied, .. } { identity.of_unreadable(".") }
 
   // No argument can contain a zero byte, so different commands can't be joined into the same text.
-  description = (["{here.device} {here.inode}"] + command).join("\0")
+  description = ([here] + command).join("\0")
   Int(xxh.xxh64(description) % u64(record.job_count))
 }
 

@@ -1,3 +1,4 @@
+import file_details
 import system { FakeDisk }
 
 with Fs, Disk, FileInfo, FileControl = FakeDisk.new()
@@ -9,7 +10,7 @@ data Numbers { device: Int, inode: Int, created: Int? = none }
 fn job_in(folder: Numbers, command: Words) -> Job {
   here = file_details.metadata(".", true) else panic("there's a working folder")
   Fs.write_file("/proc/self/mountinfo", "2 1 8:1 / / rw - ext4 /dev/sda1 rw")
-  FileInfo.stat.answer_next(:ok(unix.Metadata {
+  FileInfo.stat_of.answer_next(:ok(unix.Metadata {
     ..here,
     device: folder.device,
     inode: folder.inode,
@@ -51,6 +52,12 @@ test "a change to the folder's contents doesn't make another job" {
   io.make_folders("pages")
   io.save("index.md", "hello")
   expect job_of(["make"]) == before
+}
+
+test "a working folder that can't be read still has a job" {
+  file_details.chmod(".", 0o100)
+  expect identity.of(".") fails io.Error { reason: :denied, .. }
+  expect job_of(["make"]) != job_of(["make", "docs"])
 }
 
 test "two requests are one job only if their words are the same" {

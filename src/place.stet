@@ -5,9 +5,7 @@ import file_details
 import io
 import system
 import unix
-
-// How /proc/self/mountinfo names the overlay file systems.
-const overlays: List<Text> = [" - overlay ", " - fuse.fuse-overlayfs "]
+import ./identity
 
 // `parent` is the user's own folder in /tmp, or none if the caller named the place.
 pub type Place { pub readonly folder: Path, parent: Path? }
@@ -18,7 +16,7 @@ pub fn Place.choose(named: Path?) -> Place {
   user = Process.user()
   is_in_project = io.is_within("/tmp", ".")
   parent: Path = if is_in_project { "/var/tmp/onebuild-{user}" } else { "/tmp/onebuild-{user}" }
-  Place { folder: "{parent}/{name_of_working_folder()}", parent }
+  Place { folder: "{parent}/{identity.of(".")}", parent }
 }
 
 pub fn Place.make(self) {
@@ -50,29 +48,4 @@ fn has_private_folder(path: Path) -> Bool {
   }
 
   true
-}
-
-// The folder counts by its identity, however the caller reached it. Its inode's number may have
-// been a removed folder's, so the time of its creation tells them apart.
-fn name_of_working_folder() -> Text {
-  here = io.Folder.open_to_read(".")
-  found = file_details.metadata_of(here)
-  name = "{found.device}-{found.inode}"
-  if creation_time(here) is some(created) { "{name}-{created}" } else { name }
-}
-
-// Returns none if the folder has no such time that can be relied on to stay the same.
-fn creation_time(folder: io.Folder) -> Int? {
-  match FileInfo.id_of(folder.handle) {
-    :ok(identity) => if is_overlay(identity.mount) { none } else { identity.created }
-    :unsupported => none
-    :failed(reason) => fail io.error(".", reason)
-  }
-}
-
-// An overlay, as in a container, creates a folder anew at the first write below it.
-fn is_overlay(mount: Int) -> Bool {
-  mounts = io.read("/proc/self/mountinfo").utf8_lossy()
-  mounts.lines()
-    .any(line => line.starts_with("{mount} ") and overlays.any(kind => line.contains(kind)))
 }
