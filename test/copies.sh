@@ -1,0 +1,69 @@
+#!/bin/sh
+# A copied folder of locks is another folder, and a renamed one is the same.
+set -eu
+. "$(dirname "$0")/checks.sh"
+
+# This goes on until the file hold is gone, for a minute at most.
+cat > linger <<'END'
+for _ in $(seq 3000); do [ -e ../hold ] || break; sleep 0.02; done
+END
+
+cat > build.sh <<'END'
+if [ -n "$ONEBUILD_CHANGED" ]; then echo $(cat "$ONEBUILD_CHANGED"); else echo everything; fi
+[ ! -e bad ] || exit 3
+END
+
+top=$PWD
+trap 'rm -f "$top/hold"' EXIT
+run() { timeout 20 "$PROGRAM" --dir .locks run "$@"; }
+
+start_case() {
+  cd "$top"
+  rm -rf blog shop
+  mkdir blog
+  touch hold
+  cd blog
+}
+
+expect_copy_builds() {
+  (cd ../shop; expect_exit 0 run echo shop built; expect_file out 'shop built')
+}
+
+# The helper of a build that succeeded lives on.
+start_case
+expect_exit 0 run sh -c '(sh ../linger; echo lived > helper) & cp -r . ../shop'
+expect_copy_builds
+rm ../hold
+await test -s helper
+
+# A running build is neither waited for nor killed.
+start_case
+run sh -c 'echo half > site; sh ../linger; echo whole > site' 2> ../said &
+await test -s site
+cp -a . ../shop
+expect_copy_builds
+rm ../hold
+expect_exit 0 wait $!
+expect_file site whole
+
+# A build may copy its project and build there.
+start_case
+expect_exit 0 run sh -c 'cp -a . ../shop; cd ../shop; "$PROGRAM" --dir .locks run echo shop built 2> err'
+expect_file out 'shop built'
+
+# A renamed project keeps its success and its names, and its lost build's worker is still killed.
+start_case
+expect_exit 0 run sh ../build.sh
+touch bad
+expect_exit 3 run --changed a.md sh ../build.sh
+rm bad
+"$PROGRAM" --dir .locks run sh -c '(sh ../linger; echo old > site) & echo $PPID $$ > ids; wait' 2> err &
+await test -s ids
+kill -9 $! $(cat ids)
+mv ../blog ../shop
+expect_exit 0 run --changed b.md sh ../build.sh
+expect_file out 'a.md b.md'
+echo new > site
+rm ../hold
+sleep 0.5
+expect_file site new
