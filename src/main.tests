@@ -1,5 +1,6 @@
 // These tests run real launchers and runners on a simulated machine. Only the command is pretend.
 import exec
+import file_details
 import io
 import sim
 import tasks
@@ -69,7 +70,7 @@ with Site = Project {}
 
 // A simulated process can't turn into another program, so this plays the command after the gate.
 // It exits with the version that it built, which tells a test whose result a caller got. The
-// command `instant` takes no time.
+// command `instant` takes no time, and `nothing` doesn't touch the site.
 fn child_main() -> u8 {
   if Env.args()[0] == "relay" { return relay_main() }
   if Env.args().any(word => word == "runner") { Site.add_runner(Process.pid()) }
@@ -80,6 +81,7 @@ fn child_main() -> u8 {
   is_released = tasks.limit_waits(20s, () => build.is_released() catch _ { false })
   if not is_released { return build.own_failure }
   if Env.args().any(word => word == "publish") { return publish() }
+  if Env.args().any(word => word == "nothing") { return 0 }
   (count, version) = Site.begin()
   print("building version {version}\n")
   if not Env.args().any(word => word == "instant") { _ = tasks.sleep(build_time) }
@@ -518,6 +520,36 @@ test "a suspended caller isn't shown a newcomer's output once the folder is remo
     expect result_of(suspended) == 2
     expect suspended.stdout() == ""
     expect suspended.stderr().contains("can't show the build's output")
+  })
+}
+
+// Copies the folder locks to spare, as cp -r does, or as cp -rl does.
+fn copy_locks(is_linked: Bool) {
+  main_host().run_function(() => {
+    io.make_folders("spare")
+    for name in io.list_names("locks") {
+      if is_linked {
+        file_details.make_hard_link("locks/{name}", "spare/{name}")
+      } else {
+        io.copy_file("locks/{name}", "spare/{name}")
+      }
+    }
+  })
+}
+
+test "whenever the locks are copied, the two folders have nothing to do with each other"
+    with scenarios {
+  with_machine(() => {
+    callers = [save("--dir locks run make"), save("--dir locks run make")]
+    wait(500ms * each(0..5))
+    copy_locks(is_linked: each(false, true))
+    Site.hold(true)
+    before = scenarios.read_file_bytes("locks/build.lock")
+    expect run_command("--dir spare status").stdout == "no builds yet\n"
+    expect start_command("--dir spare run nothing").wait_for_exit(100ms) == 0
+    expect scenarios.read_file_bytes("locks/build.lock") == before
+    Site.hold(false)
+    expect callers.map(caller => result_of(caller)) == [1, 2]
   })
 }
 

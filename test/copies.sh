@@ -67,3 +67,52 @@ echo new > site
 rm ../hold
 sleep 0.5
 expect_file site new
+
+# However and whenever it's copied, a burst in the copy is served at once, one build at a time, and
+# the original goes on as if there were no copy.
+echo 'echo begin >> journal; sleep 0.05; echo end >> journal' > ../note
+for way in \
+  'cp -r . ../shop' \
+  'cp -a . ../shop' \
+  'cp -al . ../shop' \
+  'mkdir ../shop; tar c .locks | tar x -C ../shop' \
+  'mkdir ../shop; (cd ../shop; run true); cp -a . ../shop' \
+  'cp -al . ../shop; (cd ../shop; run true); cp -alf . ../shop'
+do
+  for state in running queued lost; do
+    echo "$way, $state"
+    start_case
+    "$PROGRAM" --dir .locks run sh -c \
+      '(sh ../linger; echo > worker) & echo $PPID $$ > ids; sh ../linger; wait' 2> ../said &
+    callers=$!
+    await test -s ids
+    case $state in
+      queued)
+        run true 2> ../queued &
+        callers="$callers $!"
+        await sh -c '"$PROGRAM" --dir .locks status 2>&1 | grep -q follow-up' ;;
+      lost)
+        kill -9 $callers $(cat ids)
+        callers= ;;
+    esac
+
+    before=$("$PROGRAM" --dir .locks status 2>&1 | cut -c -30)
+    (eval "$way") 2> ../said
+    cd ../shop
+    expect_exit 0 "$PROGRAM" --dir .locks status
+    expect_file out 'no builds yet'
+    burst=
+    for n in $(seq 8); do
+      run sh ../note $n 2> err &
+      burst="$burst $!"
+    done
+    for caller in $burst; do expect_exit 0 wait $caller; done
+    expect_file journal "$(for _ in $burst; do printf 'begin\nend\n'; done)"
+
+    cd ../blog
+    [ "$("$PROGRAM" --dir .locks status 2>&1 | cut -c -30)" = "$before" ] || fail "status changed"
+    rm ../hold
+    for caller in $callers; do expect_exit 0 wait $caller; done
+    await test -s worker
+  done
+done
