@@ -19,6 +19,7 @@ None.
 13. With nothing else going on, saves that have the same command and delay, and all arrive within that delay of the first, cost one build.
 14. My request never starts a build before its delay is over.
 15. My project's first build is full, whatever was there before.
+16. Nothing that I run in a copy of my project kills or holds up the original's processes.
 
 ## Other rules that a user would notice
 - Which build covers a request is decided only through the two locks. Owed names are in further files beside them, which decide only what a build is told. Each recent build also has a log there, and no decision depends on a log.
@@ -41,6 +42,7 @@ None.
 - Requests are the same if their command and working folder are, whatever their variables. So a shared build has those of one of its callers. Other requests take turns and never share a result.
 - The default folder is the same whatever the caller's variables, and by whichever path the working folder was reached, even after a rename. A working folder that's removed and made again is another one, within the limit that README.md gives. One that contains /tmp has its default under /var/tmp.
 - If /tmp/onebuild-UID is another user's, is open to others or isn't a folder, `run` and `status` fail with 125. onebuild never removes a default folder, but whatever clears /tmp does.
+- A copied folder of locks starts with no history, and numbers its builds from 1. Runs that an older onebuild recorded don't say whose they are, so they count as the copy's own, as rule 2 needs after an upgrade.
 - If the folder of locks itself is removed, callers whose build has begun still get its result, though perhaps not its output, and those that are queued exit with 125. A newcomer's build may overlap the old one.
 - Ctrl-C ends only that caller's wait. To stop a build, kill the process that `status` names.
 - There's no time limit, so a build that hangs holds up later requests. One that kills its own runner every time is rebuilt for as long as a caller waits.

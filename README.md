@@ -25,7 +25,9 @@ A caller that had to wait sees this. The build's own output, both streams of it,
 
 onebuild writes nothing in your project. Each user has a private folder of locks and logs for each working folder, under /tmp/onebuild-UID, and `status` says which on standard error. An old .onebuild is left alone.
 
-Users who share a project have to name a folder that they can all write, with `--dir DIR` before the command. So do callers in different working folders whose builds mustn't overlap. All callers have to use the same folder. Give it one of its own, since it overwrites or removes build.lock, next.lock, owed.names, build-N.log, build-N.changed and request-… there. Keep it out of what your editor watches and what anything cleans: if it's removed during a build, the next one can overlap that build.
+Users who share a project have to name a folder that they can all write, with `--dir DIR` before the command. So do callers in different working folders whose builds mustn't overlap. All callers have to use the same folder. Give it one of its own, since it overwrites or removes build.lock, next.lock, owed.names, build-N.log, build-N.changed, request-… and drafts of the locks there. Keep it out of what your editor watches and what anything cleans: if it's removed during a build, the next one can overlap that build.
+
+A renamed folder of locks is still the same one. A copy is another, with no history, and a run there never kills, waits for or counts as inside the original's builds. That goes for a copy made of hard links too, as by `cp -al`, unless it's made before the folder's first build has begun.
 
 Requests share a build if they have the same command and working folder, whatever their variables. So put a variable that matters in the command, as in `onebuild run env MODE=prod make`.
 
@@ -93,7 +95,7 @@ It fires bursts at a pretend site whose builds often fail and leave helpers. Nea
 A *launcher* files its names, notes when it arrived, hands its request to a background *runner*, and watches the record until a build that began later has ended. It holds no lock that anyone waits for. A runner exits once its request has a build, so none is left when the builds are over.
 
 - **next.lock** picks the one runner that builds next. The others stand by until they see its build in the record. Each waiting request also has a *mark* there, a shared lock on a byte that stands for its command and arrival.
-- **build.lock** is held for the length of a build, and contains the record: the last 16 runs, and any older one whose result is owed to a marked request.
+- **build.lock** is held for the length of a build, and contains the record: the last 16 runs, and any older one whose result is owed to a marked request. Each run names the folder that it began in, and another folder's record counts as empty.
 
 A runner sits out its request's delay before it tries for next.lock, and watches the record meanwhile. So a request that's due sooner goes ahead, and builds for both.
 

@@ -173,7 +173,9 @@ fn read<T: bytes.Bytes<bytes.Anywhere> + Owned>(path: Path) -> T? {
 fn remove_drafts_and_lists(folder: Path) {
   for file_name in io.list_names(folder) {
     path: Path = "{folder}/{file_name}"
-    if is_numbered(file_name, "request-", ".draft") { io.remove(path, durable: false) }
+    if is_numbered(file_name, "request-", ".draft") or locks.is_draft(file_name) {
+      io.remove(path, durable: false)
+    }
 
     // A build may have put anything in its list's place, and that mustn't stop the next.
     if is_numbered(file_name, "build-", ".changed") {

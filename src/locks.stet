@@ -11,9 +11,18 @@
 import file_details
 import io
 import system
-import ./record { Audience, Job, Record, Request, Standing }
+import unix
+import xxh
+import ./identity
+import ./machine
+import ./record { Audience, FolderId, Job, Record, Request, Standing }
 
-pub type Locks { pub readonly folder: Path, build: io.File, next: io.File }
+pub type Locks {
+  pub readonly folder: Path,
+  pub readonly id: FolderId,
+  build: io.File,
+  next: io.File,
+}
 
 // What a process can tell without taking a lock.
 pub data View { record: Record, is_watched: Bool }
@@ -28,11 +37,65 @@ pub fn View.standing(self, request: Request) -> Standing {
 // Creates the files if they're missing, but not the folder, which may have to be private. Nothing
 // is synced, here or later, since no caller outlives a power cut.
 pub fn Locks.open(folder: Path) -> Locks {
+  claim if succeeds { last Locks.are_borrowed(result) returned false }
+
+  var tries = 0
+  loop {
+    locks = open_files(folder)
+    if not locks.are_borrowed() { return locks }
+
+    // Callers that kept in step would undo each other's work for ever.
+    tries += 1
+    machine.pause(1ms * Random.below(10 * tries))
+    replace_borrowed_files(folder)
+  }
+}
+
+fn open_files(folder: Path) -> Locks {
   Locks {
     folder,
+    id: xxh.xxh64(identity.of(folder)),
     build: io.open_to_write("{folder}/build.lock", durable: false),
     next: io.open_to_write("{folder}/next.lock", durable: false),
   }
+}
+
+// Whether these are another folder's very files, as in a copy that was made of hard links.
+fn Locks.are_borrowed(self) -> Bool {
+  // The name is checked second, since replacing the file here leaves it with one link elsewhere.
+  is_only_here =
+    file_details.metadata_of(@build).links == 1 and is_named(@build, "{@folder}/build.lock")
+
+  not is_only_here and @read_record() is some(found) and found.is_foreign(@id)
+}
+
+// Several callers may try this at once, and none may replace the files that another has put there.
+// So each makes drafts, removes the others' drafts, and only then looks. Of two that both find the
+// files borrowed, at least one finds its drafts gone.
+fn replace_borrowed_files(folder: Path) {
+  // build.lock goes last, since it's the one that callers look at.
+  names = ["next.lock", "build.lock"]
+  own = "-{Process.pid()}.draft"
+  for name in names { _ = io.open_to_write("{folder}/{name}{own}", durable: false) }
+  for name in io.list_names(folder) {
+    if is_draft(name) and not name.ends_with(own) { io.remove("{folder}/{name}", durable: false) }
+  }
+
+  if not open_files(folder).are_borrowed() { return }
+  for name in names {
+    io.rename(
+      "{folder}/{name}{own}",
+      "{folder}/{name}",
+      durable: false,
+    ) catch io.Error { reason: :missing, .. } {
+      return
+    }
+  }
+}
+
+// Whether it's the draft of a lock file. One can be removed at any time.
+pub fn is_draft(name: Str) -> Bool {
+  (name.starts_with("build.lock-") or name.starts_with("next.lock-")) and name.ends_with(".draft")
 }
 
 // These two return false if another process has the lock.
@@ -84,8 +147,21 @@ pub fn Locks.is_anyone_waiting(self, audience: Audience) -> Bool {
   is_locked(@next, first, mark_byte(audience.job, audience.to - 1) - first + 1)
 }
 
-// Needs no lock. Returns none if the record is damaged, as it may be after a power cut.
+// Needs no lock. Returns none if the record is damaged, as it may be after a power cut. One that
+// was copied from another folder counts as empty.
 pub fn Locks.load(self) -> Record? {
+  // No build that began under another folder's locks is ever waited for, killed or answered from.
+  claim if succeeds and result is some(found) {
+    every run in found.runs { run.folder is none or run.folder == @id }
+  }
+
+  claim if succeeds and result is none { last Locks.read_record returned none }
+
+  found = try @read_record()
+  if found.is_foreign(@id) { Record.new() } else { found }
+}
+
+fn Locks.read_record(self) -> Record? {
   // One bad read is never taken for damage.
   claim if succeeds and result is none { read_whole.calls.size >= 2 }
 
@@ -169,6 +245,11 @@ fn mark_byte(job: Job, nanos: Int) -> Int {
 fn check_named(file: io.File, path: Path) {
   named = file_details.metadata(path, true) else fail file.error(:missing)
   if not named.is_same_file(file_details.metadata_of(file)) { fail file.error(:changed) }
+}
+
+fn is_named(file: io.File, path: Path) -> Bool {
+  check_named(file, path) catch io.Error { reason: :missing | :changed, .. } { return false }
+  true
 }
 
 fn read_whole(file: io.File) -> List<u8> {

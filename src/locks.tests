@@ -68,6 +68,15 @@ test "a saved record is seen by others, and so is damage" {
   expect reader.load() is none
 }
 
+test "a record counts unless it says that it's another folder's" {
+  locks = Locks.open(".")
+  (folder, is_kept) = each<(FolderId?, Bool)>((locks.id, true), (none, true), (locks.id ^ 1, false))
+  var saved = Record.new()
+  saved.begin(Run { number: 1, job: 0, began: Instant { boot: 0, nanos: 0 }, state: :lost, folder })
+  locks.save(saved)
+  expect Locks.open(".").load() == if is_kept { saved } else { Record.new() }
+}
+
 test "a short record leaves nothing of a longer one" {
   locks = Locks.open(".")
   locks.save(record_in_mid_build())

@@ -553,6 +553,20 @@ test "whenever the locks are copied, the two folders have nothing to do with eac
   })
 }
 
+test "callers that start together in a linked copy all get the same new locks" with scenarios {
+  with_machine(() => {
+    expect result_of(save("--dir locks run make")) == 1
+    copy_locks(is_linked: true)
+    simulate(only: [], () => {
+      callers = List.filled_by(3, at => start_command("--dir spare run make {at}"))
+      for caller in callers { expect result_of(caller) == 1 }
+    })
+
+    expect run_command("--dir spare status").stdout.lines().size == 3
+    expect run_command("--dir locks status").stdout.lines().size == 1
+  })
+}
+
 type Reset = remove_folder | remove_record | damage_record
 
 test "however the numbering starts again, a caller's output goes with its result" with scenarios {

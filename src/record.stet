@@ -36,12 +36,16 @@ pub data Run {
   job: Job,
   began: Instant,
   state: State,
+  folder: FolderId? = none,  // whose locks it ran under, or none if an older onebuild ran it
   // These four are only for people to read.
   began_at: Moment = Moment.epoch(),
   label: Label = "",
   is_log_whole: Bool = true,
   changed_count: Size? = none,  // how many names its list had, or none for a full build
 }
+
+// A hash of the identity of a folder of locks.
+pub type FolderId = u64
 
 // The start of a command line.
 pub type Label = Text where it.size <= max_label_bytes
@@ -221,6 +225,11 @@ pub fn Record.unfinished(self) -> read Run? {
 
   run = try @runs.last()
   if run.state is :running(_) { run } else { none }
+}
+
+// Whether it was copied here from another folder, whose builds these are.
+pub fn Record.is_foreign(self, here: FolderId) -> Bool {
+  @runs.any(run => run.folder is some(folder) and folder != here)
 }
 
 pub fn Record.has_success(self, job: Job, boot: u64) -> Bool {

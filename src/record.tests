@@ -100,6 +100,7 @@ test "the recent runs fit in a page" {
       job: job_count - 1,
       began: Instant { boot: u64.max_value(), nanos: most },
       state: :running(BuildProcess { pid: most, start_time: most }),
+      folder: u64.max_value(),
       began_at: Moment.from_seconds(576_460_752_303),
       label: "x".repeat(max_label_bytes),
       changed_count: Size.largest(),

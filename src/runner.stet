@@ -129,6 +129,7 @@ fn run_next(locks: Locks, request: Request, command: Words) {
       and saved.runs.last() is some(run)
       and run.state == :running(child.process)
       and run.job == request.job
+      and run.folder == locks.id
       and machine.now returned run.began
   }
 
@@ -218,6 +219,7 @@ fn run_next(locks: Locks, request: Request, command: Words) {
     label: label_of(command),
     changed_count: list?.count,
     state: :running(child.process),
+    folder: locks.id,
   })
 
   locks.save(record)
