@@ -20,6 +20,7 @@ None.
 14. My request never starts a build before its delay is over.
 15. My project's first build is full, whatever was there before.
 16. Nothing that I run in a copy of my project kills or holds up the original's processes.
+17. Nobody who can write a shared folder is locked out by another's umask.
 
 ## Other rules that a user would notice
 - Which build covers a request is decided only through the two locks. Owed names are in further files beside them, which decide only what a build is told. Each recent build also has a log there, and no decision depends on a log.
@@ -43,6 +44,7 @@ None.
 - The default folder is the same whatever the caller's variables, and by whichever path the working folder was reached, even after a rename. A working folder that's removed and made again is another one, within the limit that README.md gives. One that contains /tmp has its default under /var/tmp.
 - If /tmp/onebuild-UID is another user's, is open to others or isn't a folder, `run` and `status` fail with 125. onebuild never removes a default folder, but whatever clears /tmp does.
 - A copied folder of locks starts with no history, and numbers its builds from 1. Runs that an older onebuild recorded don't say whose they are, so they count as the copy's own, as rule 2 needs after an upgrade.
+- A file beside the locks has all that its maker's umask allows, and can also be read and written by its owner and by those who can write the folder. No access is ever taken away from the locks.
 - If the folder of locks itself is removed, callers whose build has begun still get its result, though perhaps not its output, and those that are queued exit with 125. A newcomer's build may overlap the old one.
 - Ctrl-C ends only that caller's wait. To stop a build, kill the process that `status` names.
 - There's no time limit, so a build that hangs holds up later requests. One that kills its own runner every time is rebuilt for as long as a caller waits.

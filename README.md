@@ -25,7 +25,7 @@ A caller that had to wait sees this. The build's own output, both streams of it,
 
 onebuild writes nothing in your project. Each user has a private folder of locks and logs for each working folder, under /tmp/onebuild-UID, and `status` says which on standard error. An old .onebuild is left alone.
 
-Users who share a project have to name a folder that they can all write, with `--dir DIR` before the command. So do callers in different working folders whose builds mustn't overlap. All callers have to use the same folder. Give it one of its own, since it overwrites or removes build.lock, next.lock, owed.names, build-N.log, build-N.changed, request-… and drafts of the locks there. Keep it out of what your editor watches and what anything cleans: if it's removed during a build, the next one can overlap that build.
+Users who share a project have to name a folder that they can all write (see below), with `--dir DIR` before the command. So do callers in different working folders whose builds mustn't overlap. All callers have to use the same folder. Give it one of its own, since it overwrites or removes build.lock, next.lock, owed.names, build-N.log, build-N.changed, request-… and drafts of the locks there. Keep it out of what your editor watches and what anything cleans: if it's removed during a build, the next one can overlap that build.
 
 A renamed folder of locks is still the same one. A copy is another, with no history, and a run there never kills, waits for or counts as inside the original's builds. That goes for a copy made of hard links too, as by `cp -al`, unless it's made before the folder's first build has begun.
 
@@ -40,6 +40,17 @@ A build can't ask for another build of its own folder, since each would wait for
 | 126, 127 | The command can't be run, or wasn't found |
 | 125 | onebuild itself failed, as on a full disk, or was called from inside the build |
 | 2 | onebuild's command line is wrong |
+
+## Share a folder between users
+
+Make the folder before anyone uses it, for a group that you're all in, or else for everyone:
+
+    mkdir /srv/locks && chgrp web /srv/locks && chmod 2770 /srv/locks
+    mkdir -m 777 /srv/locks
+
+Then everyone runs `onebuild --dir /srv/locks run …`. Whatever their umasks, onebuild's files there can be read and written by the group if that can write the folder, and by others if they can. Nobody else gains access, and a build keeps its caller's umask. Share only with people you trust, since they can read your builds' output and change the record, and a build that you share runs as either of you.
+
+These folders won't do: a sticky one such as /tmp, a group's without setgid or whose owner isn't in the group, one with an older onebuild's files, and one that's shared by an ACL, since onebuild goes by the mode alone. If you share a folder that you've already used, run `status` on it once, which opens up your locks. To stop sharing one, make a new one.
 
 ## Tell a build which files changed
 

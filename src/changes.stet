@@ -11,6 +11,7 @@ import ./ledger { Ledger, Name, Notice }
 import ./locks { Locks }
 import ./machine
 import ./record { Audience, Instant, Job, Record, Request }
+import ./sharing
 
 // Files a notice, and returns its request.
 //
@@ -21,11 +22,12 @@ import ./record { Audience, Instant, Job, Record, Request }
 pub fn file_request(folder: Path, job: Job, notice: Notice) -> Request {
   // Each try writes a draft, then reads the clock, and then renames.
   claim before machine.now() {
-    last write_draft(_, notice) returned _ and write_draft.calls.size == machine.now.calls.size + 1
+    last write_draft(_, _, notice) returned _
+      and write_draft.calls.size == machine.now.calls.size + 1
   }
 
   claim before io.rename(from, _, _) {
-    last write_draft(from, _) returned _ and write_draft.calls.size == machine.now.calls.size
+    last write_draft(_, from, _) returned _ and write_draft.calls.size == machine.now.calls.size
   }
 
   claim if succeeds {
@@ -35,9 +37,9 @@ pub fn file_request(folder: Path, job: Job, notice: Notice) -> Request {
       and last io.rename(_, path, _) returned _
   }
 
-  draft: Path = "{folder}/request-{Process.pid()}.draft"
+  draft = draft_path(folder)
   loop {
-    write_draft(draft, notice)
+    write_draft(folder, draft, notice)
     request = Request { job, arrived: machine.now() }
     io.rename(
       draft,
@@ -51,14 +53,16 @@ pub fn file_request(folder: Path, job: Job, notice: Notice) -> Request {
   }
 }
 
-pub fn write_draft(path: Path, notice: Notice) {
+fn draft_path(folder: Path) -> Path { "{folder}/request-{Process.pid()}.draft" }
+
+pub fn write_draft(folder: Path, path: Path, notice: Notice) {
   // This is all that a launcher writes, and it's to a file that it has just made.
   claim before Disk.write_at(handle, _, _) {
     any io.create_new returned created { handle == created.handle }
   }
 
   io.remove(path, durable: false)
-  draft = io.create_new(path, none)
+  draft = sharing.create_new(folder, path)
 
   // On a full disk this leaves a damaged notice, which gets a full build.
   draft.write_at(0, ledger.encode(notice)) catch _ {}
@@ -196,7 +200,7 @@ pub fn Account.write_list(self, job: Job, number: Int) -> ChangeList? {
   names = try @ledger.list_for(job)
   path: Path = "{@folder}/build-{number}.changed"
   {
-    io.create_new(path, none).write_at(0, names.flat_map(name => concat([name, "\n"])))
+    sharing.create_new(@folder, path).write_at(0, names.flat_map(name => concat([name, "\n"])))
     ChangeList { path: io.real_path(path), count: names.size }
   } catch _ {
     none
@@ -207,8 +211,15 @@ pub fn Account.write_list(self, job: Job, number: Int) -> ChangeList? {
 pub fn Account.save(edit self, latest: Record) {
   @ledger.advance(latest, @ledger.as_of)
 
-  // If there's no room, the next runner sees that the old ledger has missed a build.
-  io.save("{@folder}/owed.names", ledger.encode(@ledger), durable: false) catch _ {}
+  // io.save would have to give it the old one's mode and group, which may be another user's.
+  draft = draft_path(@folder)
+  {
+    sharing.create_new(@folder, draft).write_at(0, ledger.encode(@ledger))
+    io.rename(draft, "{@folder}/owed.names", durable: false)
+  } catch _ {
+    // If there's no room, the next runner sees that the old ledger has missed a build.
+    io.remove(draft, durable: false) catch _ {}
+  }
 }
 
 // Only once the build is in the record, since until then an old ledger would pass for a whole one.

@@ -1,7 +1,9 @@
-import system { FakeDisk, FakeStdout }
+import system { Disks, FakeDisk, FakeStdout }
+import unix { FakeProcess }
 import ./record { Instant }
 
-with Fs, Disk, FileInfo, FileControl = FakeDisk.new()
+with Fs, Disk, Disks, FileInfo, FileControl = FakeDisk.new()
+with Process, ProcessControl = FakeProcess.new()
 with Stdout, Console = FakeStdout.new()
 
 type Step = print(Padding) | look

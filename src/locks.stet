@@ -16,6 +16,7 @@ import xxh
 import ./identity
 import ./machine
 import ./record { Audience, FolderId, Job, Record, Request, Standing }
+import ./sharing
 
 pub type Locks {
   pub readonly folder: Path,
@@ -42,7 +43,11 @@ pub fn Locks.open(folder: Path) -> Locks {
   var tries = 0
   loop {
     locks = open_files(folder)
-    if not locks.are_borrowed() { return locks }
+    if not locks.are_borrowed() {
+      sharing.open_up(folder, locks.build)
+      sharing.open_up(folder, locks.next)
+      return locks
+    }
 
     // Callers that kept in step would undo each other's work for ever.
     tries += 1
@@ -55,8 +60,8 @@ fn open_files(folder: Path) -> Locks {
   Locks {
     folder,
     id: xxh.xxh64(identity.of(folder)),
-    build: io.open_to_write("{folder}/build.lock", durable: false),
-    next: io.open_to_write("{folder}/next.lock", durable: false),
+    build: sharing.open_to_write(folder, "{folder}/build.lock"),
+    next: sharing.open_to_write(folder, "{folder}/next.lock"),
   }
 }
 
@@ -76,7 +81,7 @@ fn replace_borrowed_files(folder: Path) {
   // build.lock goes last, since it's the one that callers look at.
   names = ["next.lock", "build.lock"]
   own = "-{Process.pid()}.draft"
-  for name in names { _ = io.open_to_write("{folder}/{name}{own}", durable: false) }
+  for name in names { _ = sharing.open_to_write(folder, "{folder}/{name}{own}") }
   for name in io.list_names(folder) {
     if is_draft(name) and not name.ends_with(own) { io.remove("{folder}/{name}", durable: false) }
   }
@@ -212,7 +217,7 @@ fn Locks.log_path(self, number: Int) -> Path { "{@folder}/build-{number}.log" }
 // old.
 pub fn Locks.create_log(self, number: Int) -> Path {
   @remove_log(number)
-  _ = io.create_new(@log_path(number), none)
+  _ = sharing.create_new(@folder, @log_path(number))
   @log_path(number)
 }
 

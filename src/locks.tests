@@ -1,7 +1,9 @@
-import system { FakeDisk }
+import system { Disks, FakeDisk }
+import unix { FakeProcess }
 import ./record { BuildProcess, Instant, Run }
 
-with Fs, Disk, FileInfo, FileControl = FakeDisk.new()
+with Fs, Disk, Disks, FileInfo, FileControl = FakeDisk.new()
+with Process, ProcessControl = FakeProcess.new()
 
 test "the build lock has one holder, until that holder is gone" {
   first = Locks.open(".")

@@ -8,10 +8,17 @@ import ./place { Place }
 import ./record { BuildProcess, Delay, Instant, Job, Pid, Request }
 import ./relay
 import ./runner
+import ./sharing
 import ./status
 
 // The claims on run_next say when a gate may open, so nothing else may open one.
 claim never uses build.Build.release except [runner.run_next]
+
+// No file is made that would lock another user out, and nothing else changes the umask.
+claim never uses io.create_new except [sharing.create_new]
+claim never uses io.open_to_write except [sharing.open_to_write]
+claim never uses io.save
+claim never uses ProcessControl.umask except [sharing.with_access]
 
 // Folds a burst of rebuild requests into one run and at most one follow-up.
 data Options {

@@ -567,6 +567,26 @@ test "callers that start together in a linked copy all get the same new locks" w
   })
 }
 
+test "whichever process dies, a shared folder has no file that would lock anyone out"
+    with scenarios {
+  with_machine(() => {
+    main_host().run_function(() => {
+      io.make_folders("locks")
+      file_details.chmod("locks", 0o777)
+    })
+
+    simulate(only: [:process_crash], () => {
+      expect result_of(save("--dir locks run make")) is 1 | 137
+    })
+
+    main_host().run_function(() => {
+      for name in io.list_names("locks") {
+        expect file_details.metadata("locks/{name}", false)?.mode == 0o666
+      }
+    })
+  })
+}
+
 type Reset = remove_folder | remove_record | damage_record
 
 test "however the numbering starts again, a caller's output goes with its result" with scenarios {
