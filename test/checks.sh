@@ -32,3 +32,11 @@ has_child() { grep -qs "^PPid:.$1\$" /proc/[0-9]*/status; }
 # The default folder for the locks and logs of the working folder.
 state_folder() { "$PROGRAM" status 2>&1 > /dev/null | sed -n 's/^onebuild: locks and logs are in //p'; }
 remove_state() { rm -r "$(state_folder)"; }
+
+# The launchers and runners that were given this folder of locks, by its absolute path.
+processes_of() { echo "--dir=$1" | grep -lsFf - /proc/[0-9]*/cmdline | cut -d / -f 3; }
+
+# Kills them, and any runner that a launcher starts meanwhile.
+stop_processes_of() {
+  for _ in 1 2; do kill -9 $(processes_of "$1") 2> /dev/null || true; done
+}

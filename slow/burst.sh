@@ -1,0 +1,11 @@
+#!/bin/sh
+# 2,000 different commands at once. It's timed, so run it with the machine to itself:
+#
+#     stet build && slow/burst.sh
+set -eu
+
+project=$(cd "$(dirname "$0")/.." && pwd)
+scratch=$(mktemp -d)
+trap 'rm -rf "$scratch"' EXIT
+cd "$scratch"
+PROGRAM=${PROGRAM-$project/tmp/main} "$project/test/burst.sh" 2000
