@@ -46,6 +46,7 @@ None.
 - A copied folder of locks starts with no history, and numbers its builds from 1. Runs that an older onebuild recorded don't say whose they are, so they count as the copy's own, as rule 2 needs after an upgrade.
 - A file beside the locks has all that its maker's umask allows, and can also be read and written by its owner and by those who can write the folder. No access is ever taken away from the locks.
 - If the folder of locks itself is removed, callers whose build has begun still get its result, though perhaps not its output, and those that are queued exit with 125. A newcomer's build may overlap the old one.
+- With more than twelve requests waiting, each looks less often, by about a millisecond for each request. So in a large crowd, a caller may see its build begin, or a shared result, a few seconds late.
 - Ctrl-C ends only that caller's wait. To stop a build, kill the process that `status` names.
 - There's no time limit, so a build that hangs holds up later requests. One that kills its own runner every time is rebuilt for as long as a caller waits.
 - A request is safe from a kill of its launcher once that has printed anything. If its runner, or the one that's starting its build, is killed too before that build begins, the save may wait for the next request.

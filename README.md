@@ -112,6 +112,8 @@ A runner sits out its request's delay before it tries for next.lock, and watches
 
 The runner that holds next.lock waits for build.lock, notes the time, gathers the names, and starts the build's process, which stops at a gate. The runner records that process and the time, lets go of next.lock, opens the gate, and at the end records the result.
 
+Waiters look at the locks every few milliseconds, and less often in a crowd, so that all their looks together cost about the same however many they are. They judge its size by how many *seats* are taken, which are 64 more bytes of build.lock that waiting runners lock and nobody waits for. On four cores, 1,000 different commands of 10 ms take about 20 seconds, and 2,000 about 45.
+
 Each request leaves a *notice* of its names, in a file of its own. Before a build, the runner moves all the notices into the *ledger*, owed.names, and copies its own command's names from there to the build's list. The ledger has only commands with a success in the record, and any other gets a full build. A notice is written as a draft before its request arrives, and then renamed. The runner removes drafts before it looks for notices, so a launcher that was too slow finds its draft gone and arrives anew.
 
 Both of the build's streams are one pipe, and a *relay* process copies that to the log, which callers read at their own pace. The result is recorded only once the relay has caught up. The relay holds no lock and no caller's stream, and stays for as long as the build or a helper has the pipe open. `ps` shows it as `output relay`.

@@ -4,6 +4,7 @@ import error
 import exec
 import net
 import system
+import tasks
 import ./build { Words }
 import ./changes
 import ./display { Display }
@@ -11,6 +12,7 @@ import ./ledger { Notice }
 import ./lineage
 import ./locks { Locks, View }
 import ./machine
+import ./pace
 import ./place { Place }
 import ./record { Delay, Ending, Record, Request }
 
@@ -112,6 +114,8 @@ pub fn request_build(dir: Path?, command: Words, notice: Notice, delay: Delay) -
         if view.is_watched and view.record.unfinished() is some(run) {
           display.wait_behind(run.number)
         }
+
+        if runner is some(child) { make_way(locks, child) }
       }
     }
 
@@ -152,6 +156,14 @@ fn start_runner(folder: Path, request: Request, delay: Delay, command: Words) ->
   ]
 
   build.start_self(arguments + command, :discard, :discard, :pipe)
+}
+
+// Waits longer in a crowd, but only until the runner exits. The record has to keep a result until
+// its launcher has read it, and a long record would slow every build.
+fn make_way(locks: Locks, runner: exec.ChildId) {
+  extra = pace.extra_pause(locks)
+  if extra == 0s { return }
+  _ = tasks.limit_waits(extra, () => Exec.wait_without_reaping(runner))
 }
 
 // A runner that was killed can be replaced. One that failed, as on a full disk, would only fail

@@ -1,7 +1,7 @@
 // The two locked files, through which all the processes coordinate.
 //
 // - build.lock is held by the runner whose build is going. It contains the record, which only its
-//   holder writes.
+//   holder writes. It also has the seats, by which waiters judge how many they are (see pace).
 // - next.lock is held by the runner that will build next. Each job locks a byte of its own, so
 //   that each has a follow-up of its own. The bytes after those are for marks. A mark is a shared
 //   lock that says that a request is waiting. Nobody ever waits for one.
@@ -24,6 +24,10 @@ pub type Locks {
   build: io.File,
   next: io.File,
 }
+
+pub type Seat = Int where 0 <= it < seat_count
+pub const seat_count = 64
+const first_seat = record.job_count
 
 // What a process can tell without taking a lock.
 pub data View { record: Record, is_watched: Bool }
@@ -123,6 +127,28 @@ pub fn Locks.release_next(self, job: Job) {
 // These two ask whether another process has the lock. They don't take it, even for a moment.
 pub fn Locks.is_build_taken(self) -> Bool { is_locked(@build, 0, record.job_count) }
 pub fn Locks.is_any_next_taken(self) -> Bool { is_locked(@next, 0, record.job_count) }
+
+// Keeps the seat until this process lets go of the files, unless another has it already.
+pub fn Locks.try_take_seat(self, seat: Seat) {
+  // No seat gets in the way of the build lock, or is taken for it.
+  claim before Disk.lock(_, at, _, _) { at >= record.job_count }
+
+  _ = try_lock(@build, first_seat + seat)
+}
+
+// How many seats other processes have.
+pub fn Locks.count_seats(self) -> Int {
+  var count = 0
+  for seat in 0..seat_count {
+    if is_locked(@build, first_seat + seat, 1) {
+      count += 1
+    } else if not is_locked(@build, first_seat + seat, seat_count) {
+      break
+    }
+  }
+
+  count
+}
 
 // Marks the request as waiting, until this process lets go of the files.
 pub fn Locks.mark(self, request: Request) {
@@ -264,7 +290,7 @@ fn read_whole(file: io.File) -> List<u8> {
   contents
 }
 
-fn try_lock(file: io.File, at: Job) -> Bool {
+fn try_lock(file: io.File, at: Int) -> Bool {
   // An error is never taken for having the lock.
   claim if succeeds and result { Disk.lock(_, at, 1, :exclusive) returned :done }
 

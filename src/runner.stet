@@ -7,6 +7,7 @@ import ./changes { Account }
 import ./lineage
 import ./locks { Locks, View }
 import ./machine
+import ./pace
 import ./record {
   Delay, Label, Record, Request, Run, is_fresh, is_in, is_owed, is_past, max_label_bytes,
   recent_count,
@@ -35,7 +36,7 @@ pub fn serve(folder: Path, request: Request, delay: Delay, command: Words) {
     delay == 0 or (last machine.now returned present and is_past(present, request, delay))
   }
 
-  claim never uses Disk.lock except [Locks.mark, Locks.try_take_next, run_next]
+  claim never uses Disk.lock except [Locks.mark, Locks.try_take_seat, Locks.try_take_next, run_next]
 
   // The run that answers it is kept, however long it takes to look and even if its launcher dies.
   claim before Locks.look(_) { Locks.mark(_, request) returned _ }
@@ -53,7 +54,7 @@ pub fn serve(folder: Path, request: Request, delay: Delay, command: Words) {
   // and build for both.
   while delay > 0 and request.delay_left(delay, machine.now()) is some(left) {
     if locks.look().standing(request) is not :uncovered { return }
-    machine.pause(min(left, standby_interval))
+    machine.pause(min(left, pace.runner_pause(locks, request, standby_interval)))
   }
 
   loop {
@@ -62,7 +63,7 @@ pub fn serve(folder: Path, request: Request, delay: Delay, command: Words) {
     is_next = locks.try_take_next(request.job)
     if locks.look().standing(request) is not :uncovered { return }
     if is_next { break }
-    machine.pause(standby_interval)
+    machine.pause(pace.runner_pause(locks, request, standby_interval))
   }
 
   run_next(locks, request, command)
@@ -188,7 +189,10 @@ fn run_next(locks: Locks, request: Request, command: Words) {
     }
   }
 
-  while not locks.try_take_build() { machine.pause(poll_interval) }
+  while not locks.try_take_build() {
+    machine.pause(pace.runner_pause(locks, request, poll_interval))
+  }
+
   var record = locks.load() else Record.new()
 
   // A look without the lock can catch the record half written, and so miss the result.
