@@ -6,13 +6,14 @@ with Process, ProcessControl = FakeProcess.new(), Machine = FakeMachine.new()
 
 const lost = BuildProcess { pid: 100, start_time: 50 }
 
-fn limits_with(file_size: Str, data_size: Str) -> Text {
+fn limits_with(file_size: Str, data_size: Str, address_space: Str = "unlimited") -> Text {
   """
     Limit                     Soft Limit           Hard Limit           Units
     Max cpu time              unlimited            unlimited            seconds
     Max file size             {file_size.pad_end(20)} unlimited            bytes
     Max data size             {data_size.pad_end(20)} unlimited            bytes
     Max core file size        0                    unlimited            bytes
+    Max address space         {address_space.pad_end(20)} unlimited            bytes
     """
 }
 
@@ -99,4 +100,43 @@ test "a limit that the user has set is kept, and the other carries the tag" {
   Process.limits[:file_size] = users
   begin()
   expect Process.limits[:file_size] == users and Process.limits[:heap] == (own, unix.unlimited)
+}
+
+type ProcessId = Int where 1 < it < 1 << 22
+type Ticks = Int where 0 <= it < 1 << 38
+data Start { pid: ProcessId, start_time: Ticks }
+
+// Shows this process in /proc, as an orphan with the limits that it has now.
+fn become(process: BuildProcess) {
+  rows = [unix.Resource.file_size, :heap, :memory].map(resource => {
+    soft = Process.limits.get(resource)?.0 else unix.unlimited
+    if soft == unix.unlimited { "unlimited" } else { "{soft}" }
+  })
+
+  Process.own_pid = process.pid
+  add_process(process.pid, 0, process.start_time, none)
+  Fs.write_file("/proc/{process.pid}/limits", limits_with(rows[0], rows[1], rows[2]))
+}
+
+test "whichever one limit is set, and wherever, a nested helper is known to both of its builds" (
+  starts: [Start; 3],
+) {
+  [outer, inner, stranger] = starts.map(start => {
+    BuildProcess { pid: start.pid, start_time: start.start_time }
+  }) else panic("there are three")
+
+  resource = each(unix.Resource.all)
+  users = each((4096, 4096), (4096, unix.unlimited), (unix.unlimited, unix.unlimited))
+  set_at = each(0..3)
+  for step, process in [outer, inner] {
+    if step == set_at { Process.limits[resource] = users }
+    become(process)
+    begin()
+  }
+
+  if set_at == 2 { Process.limits[resource] = users }
+  become(BuildProcess { pid: 1, start_time: 0 })
+  expect is_below(outer) and is_below(inner)
+  expect is_below(stranger) == (stranger == outer or stranger == inner)
+  if users.0 != unix.unlimited { expect Process.limits[resource] == users }
 }
