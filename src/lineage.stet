@@ -10,24 +10,30 @@ import ./build
 import ./machine
 import ./record { BuildProcess, Pid }
 
-type Tag = Int where no_build <= it < unix.unlimited
+type Tag = Int where no_build <= it < no_build + tag_count
+const tag_count = 1 << 60
+
+// Two tags in one limit. With either of them, it gives the other. No blend is a tag.
+type Blend = Int where no_build + tag_count <= it < unix.unlimited
 
 // The tag of a process that has left the build that it descends from.
 const no_build = 1 << 61
 
-// Linux has no process ID this large. That leaves room in a tag for 174 years of start times.
+// Linux has no process ID this large. That leaves room in a tag for 87 years of start times.
 const pid_limit = 1 << 22
-const start_time_limit = 1 << 39
+const start_time_limit = 1 << 38
 const nanos_per_tick = 10_000_000  // the unit of a start time
 
 // How long to wait for a process that this user may not kill.
 const patience = 5s
 const poll_interval = 5ms
 
-// The limits that carry tags, and their rows in /proc. There are two so that a build can set one.
-table Carrier | resource: unix.Resource | row: Str {
-  file_size   | :file_size              | "Max file size"
-  data_size   | :heap                   | "Max data size"
+// The limits that carry tags, and their rows in /proc. There are three so that a nested
+// build keeps both of its tags when any one of them is set.
+table Carrier   | resource: unix.Resource | row: Str {
+  file_size     | :file_size              | "Max file size"
+  data_size     | :heap                   | "Max data size"
+  address_space | :memory                 | "Max address space"
 }
 
 // What one look at a process showed.
@@ -57,6 +63,18 @@ pub proof fn tags_differ(a: BuildProcess, b: BuildProcess) {
   claim if tag_of(a) == tag_of(b) { a == b }
 }
 
+fn blend(a: Tag, b: Tag) -> Blend {
+  claim other_in(result, a) == b and other_in(result, b) == a
+
+  sum = (a - no_build) + (b - no_build)
+  no_build + tag_count + if sum < tag_count { sum } else { sum - tag_count }
+}
+
+fn other_in(both: Blend, known: Tag) -> Tag {
+  difference = both - tag_count - known
+  no_build + if difference < 0 { difference + tag_count } else { difference }
+}
+
 // For a build's own process. If another folder's build asked for this one, it keeps that tag too.
 pub fn begin() {
   me = sight(Process.pid()) else fail error.other("can't look at the build's process")
@@ -67,7 +85,8 @@ pub fn begin() {
 // From now on, neither this process nor those that it starts are killed with a lost build.
 pub fn leave() { set_tags(no_build, no_build) }
 
-// The first limit that's free gets `own`. One that the user has set is left as it is.
+// The limits that are free get `own`, `outer` and their blend, in that order. One that the user has
+// set is left as it is.
 fn set_tags(own: Tag, outer: Tag) {
   // No limit that could be reached is ever set or lifted.
   claim before ProcessControl.set_resource_limit(resource, soft, hard) {
@@ -77,17 +96,16 @@ fn set_tags(own: Tag, outer: Tag) {
       and hard == old_hard
   }
 
-  var tag = own
+  var values: List<Int> = [own, outer, if own == outer { own } else { blend(own, outer) }]
   for carrier in Carrier.all {
     :ok(soft, hard) = Process.resource_limit(carrier.resource)
       else fail error.other("can't read this process's limits")
 
     if soft < no_build or hard != unix.unlimited { continue }
-    if ProcessControl.set_resource_limit(carrier.resource, tag, hard) is :failed(reason) {
+    if ProcessControl.set_resource_limit(carrier.resource, values.remove(0), hard)
+        is :failed(reason) {
       fail error.other("can't tag this process: {reason}")
     }
-
-    tag = outer
   }
 }
 
@@ -220,11 +238,24 @@ fn session_in(stat: Str) -> Int? {
   fields.words().get(3)?.to_int()
 }
 
-// Reads the text of /proc/PID/limits.
+// Reads the text of /proc/PID/limits. The innermost build's tag comes first.
 fn tags_in(limits: Str) -> List<Tag> {
-  Carrier.all.filter_map(carrier => {
-    row = try limits.lines().filter_map(line => line.strip_prefix(carrier.row)).first()
-    [soft, "unlimited", _] = row.words().list() else return none
-    Tag.of(try soft.to_int())
-  })
+  if soft_limit_in(limits, :address_space) is some(third) and Blend.of(third) is some(both) {
+    // All three were free, so the other two had the tags. Either may have been changed since.
+    var tags = List<Tag>()
+    if tag_in(limits, :file_size) is some(own) { tags.extend([own, other_in(both, own)]) }
+    if tag_in(limits, :data_size) is some(outer) { tags.extend([other_in(both, outer), outer]) }
+    return tags
+  }
+
+  Carrier.all.filter_map(carrier => tag_in(limits, carrier))
+}
+
+fn tag_in(limits: Str, carrier: Carrier) -> Tag? { Tag.of(try soft_limit_in(limits, carrier)) }
+
+// Returns none if it's unlimited, or has a hard limit.
+fn soft_limit_in(limits: Str, carrier: Carrier) -> Int? {
+  row = try limits.lines().filter_map(line => line.strip_prefix(carrier.row)).first()
+  [soft, "unlimited", _] = row.words().list() else return none
+  soft.to_int()
 }

@@ -28,6 +28,12 @@ expect tags_in(limits_with("unlimited", "4096")) == []
 expect tags_in(limits_with("512", "{no_build + 7}")) == [no_build + 7]
 expect tags_in(limits_with("{no_build + 9}", "{no_build + 7}")) == [no_build + 9, no_build + 7]
 expect tags_in(limits_with("{Int.max_value()}", "{u64.max_value() - 1}")) == []
+
+// With one of its two tags gone, a nested build's own still comes first.
+const nested = blend(no_build + 9, no_build + 7)
+expect tags_in(limits_with("512", "{no_build + 7}", "{nested}")) == [no_build + 9, no_build + 7]
+expect tags_in(limits_with("{no_build + 9}", "512", "{nested}")) == [no_build + 9, no_build + 7]
+expect tags_in(limits_with("512", "512", "{nested}")) == []
 expect session_in("12 (a) S 1 2 3) R 11 10 9 0 -1") == 9
 
 test "a later build with the same process ID, and what it left, are strangers" {

@@ -64,11 +64,13 @@ for way in \
   'env -i PATH="$PATH" setsid -f sh worker > /dev/null 2>&1' \
   '(ulimit -f 1000; setsid -f sh worker)' \
   '(ulimit -d 1000000; setsid -f sh worker)' \
-  '( (ulimit -f 1000; ulimit -d 1000000; sh worker); true)' \
-  '( (ulimit -f 1000; ulimit -d 1000000; sh forker); true)' \
+  '(ulimit -f 1000; ulimit -d 1000000; setsid -f sh worker)' \
+  '( (ulimit -f 1000; ulimit -d 1000000; prlimit --as=unlimited sh worker); true)' \
+  '( (ulimit -f 1000; ulimit -d 1000000; prlimit --as=unlimited sh forker); true)' \
   'sh hopper' \
   '("$PROGRAM" --dir "other-$$" run sh worker 2> /dev/null)' \
   '("$PROGRAM" --dir "other-$$" run setsid -f sh worker 2> /dev/null)' \
+  '("$PROGRAM" --dir "other-$$" run prlimit --fsize=999999 setsid -f sh worker 2> /dev/null)' \
   '(flock 9; dd if=/dev/zero bs=256M count=1 | sh slow-reader 9>&-) 9> busy'
 do
   for signal in 9 15; do
