@@ -127,9 +127,9 @@ Both of the build's streams are one pipe, and a *relay* process copies that to t
 | a build leaves a helper | The helper has neither lock, nor any caller's pipe, and is left alone. What it prints goes to that build's log |
 | a build is killed | Its runner kills all that it started and waits until that's gone, and its callers get 128 + N |
 
-What a lost build left is found by its *tag*, which every process inherits: soft limits on file size, data size and address space that are over 2^61 bytes, and so never reached. `ulimit -f`, `-d` and `-v` show them. A limit that you set is left as it is, and any one of the three can be set, by the caller or anywhere in the build, with nothing lost. Changing sessions, clearing variables or closing streams doesn't shed a tag, and a process without one is still found if its parent is. These can't be found:
-- An orphan that has had all three limits set, even to `unlimited`, as `su` and `sudo` can do. Those that the caller had set count too, and if that's all three, the build has no tag and nothing of it is found.
-- An orphan of a nested build, which is one that a build asked for in another folder, if two of the three are set. It may be hidden from either build's folder, or from both.
+What a lost build left is found by its *tag*, which every process inherits: soft limits on file size and data size that are over 2^61 bytes, and so never reached. `ulimit -f` and `ulimit -d` show them. A *nested* build, which another build or its helper asked for, carries that build's tag too, and has a third such limit, on address space (`ulimit -v`). A limit that you set is left as it is, and any one can be set, by the caller or anywhere in the build, with nothing lost. Changing sessions, clearing variables or closing streams doesn't shed a tag, and a process without one is still found if its parent is. These can't be found:
+- An orphan that has had both the file and the data limit set, even to `unlimited`, as `su` and `sudo` can do. One that the caller had set counts too, and if the caller has set both, the build may have no tag, so that nothing of it is found.
+- An orphan of a nested build, if any two of its three limits are set. It may be hidden from either build's folder, or from both.
 - An orphan of a build that's nested two or more folders deep in the lost one.
 - A request that a lost build's helper makes in that build's own folder, and the build that it starts. Those are spared on purpose, even by a folder that the lost build was nested in.
 - What a service such as systemd, Docker, an earlier build's daemon or a running tmux started at the build's request. That goes for a build of another folder that the lost one shared, but somebody else's request started.

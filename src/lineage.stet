@@ -28,8 +28,8 @@ const nanos_per_tick = 10_000_000  // the unit of a start time
 const patience = 5s
 const poll_interval = 5ms
 
-// The limits that carry tags, and their rows in /proc. There are three so that a nested
-// build keeps both of its tags when any one of them is set.
+// The limits that carry tags, and their rows in /proc. A build can set any one and lose no
+// tag, which takes two of them, or all three for a nested build.
 table Carrier   | resource: unix.Resource | row: Str {
   file_size     | :file_size              | "Max file size"
   data_size     | :heap                   | "Max data size"
@@ -102,6 +102,9 @@ fn set_tags(own: Tag, outer: Tag) {
       else fail error.other("can't read this process's limits")
 
     if soft < no_build or hard != unix.unlimited { continue }
+
+    // One tag needs only two limits, and some programs complain of any limit on address space.
+    if carrier is :address_space and own == outer and soft == unix.unlimited { continue }
     if ProcessControl.set_resource_limit(carrier.resource, values.remove(0), hard)
         is :failed(reason) {
       fail error.other("can't tag this process: {reason}")

@@ -146,3 +146,21 @@ test "whichever one limit is set, and wherever, a nested helper is known to both
   expect is_below(stranger) == (stranger == outer or stranger == inner)
   if users.0 != unix.unlimited { expect Process.limits[resource] == users }
 }
+
+test "a build that isn't nested gets no limit on its address space" {
+  become(lost)
+  begin()
+  expect not Process.limits.has(:memory)
+}
+
+test "a request that leaves a nested build keeps neither tag" {
+  inner = BuildProcess { pid: 200, start_time: 60 }
+  for process in [lost, inner] {
+    become(process)
+    begin()
+  }
+
+  leave()
+  become(BuildProcess { pid: 300, start_time: 70 })
+  expect not is_below(lost) and not is_below(inner)
+}

@@ -22,7 +22,7 @@ for way in \
   'sh call' \
   '(sleep 0.1; sh call) &' \
   'env -i PATH="$PATH" PROGRAM="$PROGRAM" setsid -f sh -c "sleep 0.1; sh call"' \
-  'ulimit -f 1000; ulimit -d 1000000; prlimit --as=unlimited sh call' \
+  'ulimit -f 1000; ulimit -d 1000000; sh call' \
   'cd link; sh call' \
   "cd /; sh '$PWD/call' --dir '$state'" \
   '"$PROGRAM" --dir other run sh call 2> /dev/null' \

@@ -64,9 +64,8 @@ for way in \
   'env -i PATH="$PATH" setsid -f sh worker > /dev/null 2>&1' \
   '(ulimit -f 1000; setsid -f sh worker)' \
   '(ulimit -d 1000000; setsid -f sh worker)' \
-  '(ulimit -f 1000; ulimit -d 1000000; setsid -f sh worker)' \
-  '( (ulimit -f 1000; ulimit -d 1000000; prlimit --as=unlimited sh worker); true)' \
-  '( (ulimit -f 1000; ulimit -d 1000000; prlimit --as=unlimited sh forker); true)' \
+  '( (ulimit -f 1000; ulimit -d 1000000; sh worker); true)' \
+  '( (ulimit -f 1000; ulimit -d 1000000; sh forker); true)' \
   'sh hopper' \
   '("$PROGRAM" --dir "other-$$" run sh worker 2> /dev/null)' \
   '("$PROGRAM" --dir "other-$$" run setsid -f sh worker 2> /dev/null)' \
