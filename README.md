@@ -31,7 +31,7 @@ A renamed folder of locks is still the same one. A copy is another, with no hist
 
 Requests share a build if they have the same command and working folder, whatever their variables. So put a variable that matters in the command, as in `onebuild run env MODE=prod make`.
 
-A build can't ask for another build of its own folder, since each would wait for the other. That `run` prints `onebuild: called from inside build N`, exits with 125 and queues nothing. A build may call `status`, or `run` for another folder, and its helpers may call `run` once it has ended. One limit remains: if builds of two folders call each other, and each was begun by a caller of its own, they wait for each other until one is killed.
+A build can't ask for another build of its own folder, since each would wait for the other. That `run` prints `onebuild: called from inside build N`, exits with 125 and queues nothing. A build may call `status`, or `run` for another folder, and its helpers may call `run` once it has ended.
 
 | Exit code | Meaning |
 |-|-|
@@ -40,6 +40,14 @@ A build can't ask for another build of its own folder, since each would wait for
 | 126, 127 | The command can't be run, or wasn't found |
 | 125 | onebuild itself failed, as on a full disk, or was called from inside the build |
 | 2 | onebuild's command line is wrong |
+
+## Limits
+
+- Different commands take turns in no set order.
+- A build inherits only three streams: an empty input, and its two outputs. So `<(…)` and make's jobserver don't reach it.
+- A helper's log grows for as long as it prints, even once its file has been removed from the folder.
+- A build hangs the queue if it waits for a call that isn't known to be inside it, such as one from an earlier build's daemon or from an orphan with no tag. So do builds of two folders that call each other, if each was begun by a caller of its own. Kill the build to go on.
+- Cleaning /tmp by age may remove a lock, even of a busy project. Use `--dir` if yours is cleaned that way.
 
 ## Share a folder between users
 
@@ -155,7 +163,7 @@ Each heading below is a rule, with its number in NOTES.md, and under it is the p
 **What a lost build left is gone before the next begins** (rule 8)
 - A runner searches for what a lost build left before it opens the gate. It searches only once that build's own process has ended, and never for a build from before a reboot.
 - The search signals only the processes that it picked, each by its ID and start time.
-- Tagging a build sets or lifts no limit below 2^61 bytes, and no two builds of one boot have the same tag.
+- Tagging a build sets or lifts no limit below 2^61 bytes, and no two builds in the first 87 years of one boot have the same tag. A nested build's third limit and either of its tags give the other tag.
 
 **Those who ask during a build share one follow-up** (rule 3)
 - A runner builds at most once, only after taking next.lock, and only if the record that it read under build.lock has no result for its request.
@@ -178,8 +186,14 @@ Each heading below is a rule, with its number in NOTES.md, and under it is the p
 - The list that's made from the ledger has just the command's names, each once and sorted. There are from 1 to 1,000 of them.
 
 **My request starts no build during its delay, and a burst costs one build** (rules 13 and 14)
-- A runner neither tries for next.lock nor builds until the clock shows that its request's delay is over. Until then its only lock is its mark.
+- A runner neither tries for next.lock nor builds until the clock shows that its request's delay is over. Until then its only locks are its mark and a seat, which are in no runner's way.
 - A build that begins once the delay is over covers every request for its command that arrived during the delay.
+
+**A run in a copy leaves the original alone** (rule 16)
+- A runner names its folder in the run that it records. The record that a process goes by has no run that names another folder.
+
+**Nobody is locked out by another's umask** (rule 17)
+- onebuild changes its umask only to make a file, and then puts the caller's back.
 
 **Only tested:**
 - That a wrong command line exits with 2, and a command that can't be run with 126 or 127.
@@ -191,10 +205,13 @@ Each heading below is a rule, with its number in NOTES.md, and under it is the p
 - That a build gets its tag, that a killed or lost build's workers are gone before the next build begins, and that nothing else is killed.
 - That a launcher can tell whether it's inside a build.
 - That the default folder is the same for all of a user's callers in one working folder, and is private (rule 7). The tests run as one user, and overlays are only simulated.
+- That a copied folder of locks is told from its original and a renamed one isn't, and that a copy of hard links gets locks of its own.
+- That each file in a shared folder gets the right mode. No second user was tried.
+- That a crowd leaves the machine to the builds, and that its time grows in step with its size.
 - That all of a build's output reaches its log and its callers.
 - The check that a lock file is in place, the record's format, the messages and `status`.
 - All that rests on Linux, such as the locks, the clock, what a child inherits and telling whether a process is alive.
 
 **Checked at run time:** the record's checksum, and that only its last run is unfinished. A record that fails counts as damaged and is replaced, so a build that has outlived its runner is then forgotten, and the next can overlap it. A notice or a ledger with a wrong checksum counts as damaged too, as does a ledger that has missed a build. The owner and the mode of /tmp/onebuild-UID are checked on every call that uses it. The limits in package.stet keep onebuild from writing anywhere but its default folders and the one that `--dir` names.
 
-The tests run the launchers and runners on a simulated machine with kills, disk faults and power cuts, and compare each build's list, and when delayed builds begin, with plain models. The scripts in test/ use real processes, and include the stress demonstration and a queue of 100 different commands with half of their callers suspended.
+The tests run the launchers and runners on a simulated machine with kills, disk faults and power cuts, and compare each build's list, and when delayed builds begin, with plain models. The scripts in test/ use real processes, and include the stress demonstration and a queue of 100 different commands with half of their callers suspended. slow/burst.sh times 2,000 different commands, and is run by hand.

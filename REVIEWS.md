@@ -1,5 +1,7 @@
 # Reviews
 
+The four bugs below, and the gap in sharing a `--dir`, were fixed on 2027-01-07. The owner has settled the other gaps as limits.
+
 ## 2027-01-06, of commit 2471621
 
 ### Bug: with `--dir`, a new project inherits a removed one's success, and its first build isn't full
