@@ -118,7 +118,7 @@ A *launcher* files its names, notes when it arrived, hands its request to a back
 
 A runner sits out its request's delay before it tries for next.lock, and watches the record meanwhile. So a request that's due sooner goes ahead, and builds for both.
 
-The runner that holds next.lock waits for build.lock, notes the time, gathers the names, and starts the build's process, which stops at a gate. The runner records that process and the time, lets go of next.lock, opens the gate, and at the end records the result.
+The two locks alone decide which build covers a request, and no decision depends on a log. The runner that holds next.lock waits for build.lock, notes the time, gathers the names, and starts the build's process, which stops at a gate. The runner records that process and the time, lets go of next.lock, opens the gate, and at the end records the result.
 
 Waiters look at the locks every few milliseconds, and less often in a crowd, so that all their looks together cost about the same however many they are. They judge its size by how many *seats* are taken, which are 64 more bytes of build.lock that waiting runners lock and nobody waits for. On four cores, 1,000 different commands of 10 ms take about 20 seconds, and 2,000 about 45.
 
@@ -150,7 +150,7 @@ No rule is proved from end to end. The proofs are about the steps that one proce
 
 Each heading below is a rule, with its number in NOTES.md, and under it is the part that's proved. "How it works" explains words such as *runner* and *ledger*.
 
-**I get the result of my own build, and never a stale one** (rules 1 and 4)
+**I get the result of my own build, and never a stale one** (rule 1)
 - A launcher's result comes from a recorded build that began after its request arrived, and has the same hash of its command and folder. It's the first such build in the record that has a result.
 - A runner records the ending that the system reported for its build, and `run` exits with the code for the ending that it found. Once its command line is accepted, `run` exits with 0 only if the build's process did.
 - A launcher and a runner each mark their request before they look for its build. A runner drops a run from the record only if it's older than the last 16, and it found no mark of a request that's waiting for that result. If it finds no marks, it keeps just those 16.
@@ -160,7 +160,7 @@ Each heading below is a rule, with its number in NOTES.md, and under it is the p
 - A runner opens the gate only after it has taken build.lock, seen any unfinished build in the record end, then checked that the lock files are in place, and recorded the new build. The gate runs the command only after it has heard from its runner.
 - An error is never taken to mean that a lock was won, that the record is saved, or that a build's process is gone.
 
-**What a lost build left is gone before the next begins** (rule 8)
+**What a lost build left is gone before the next begins** (rule 6)
 - A runner searches for what a lost build left before it opens the gate. It searches only once that build's own process has ended, and never for a build from before a reboot.
 - The search signals only the processes that it picked, each by its ID and start time.
 - Tagging a build sets or lifts no limit below 2^61 bytes, and no two builds in the first 87 years of one boot have the same tag. A nested build's third limit and either of its tags give the other tag.
@@ -168,16 +168,16 @@ Each heading below is a rule, with its number in NOTES.md, and under it is the p
 **Those who ask during a build share one follow-up** (rule 3)
 - A runner builds at most once, only after taking next.lock, and only if the record that it read under build.lock has no result for its request.
 
-**Nobody jams the queue, and my last save is built** (rules 5, 6 and 9)
+**Nobody jams the queue, and my last save is built** (rules 4 and 5)
 - A launcher never writes the record. Its only lock is its mark, which is in no runner's way.
 - A launcher says that it's waiting only after it has started a runner or seen its build.
 - Unless it fails, a runner stays until it has run a build or seen one that can answer its request.
 - A launcher checks whether it's inside the running build, and starts no runner if it finds that it is.
 
-**I see all that my build printed** (rule 10)
+**I see all that my build printed** (rule 7)
 - A runner records a result only after it has waited for the build, and then for the relay.
 
-**My build is told of my files, and none is forgotten** (rules 11 and 12)
+**My build is told of my files, and none is forgotten** (rule 8)
 - A launcher files its notice after it has checked that it isn't inside the running build, and before it says that it's waiting or which build covers it. It tries to write the draft, then notes its arrival, and goes on only once the draft has been renamed.
 - A runner gathers the notices only once the last build is over, and after it has noted its own build's start. It clears the drafts first, and takes in each notice that it then lists. It removes none until it has tried to save the ledger and has recorded its build.
 - Taking in a notice puts all of its names in the ledger, or else makes that command's next build full. Adding names adds no others, drops none unless it makes the build full, and leaves other commands alone.
@@ -185,14 +185,14 @@ Each heading below is a rule, with its number in NOTES.md, and under it is the p
 - Trimming the ledger drops just the commands that have no success from this boot in the record, and so get a full build.
 - The list that's made from the ledger has just the command's names, each once and sorted. There are from 1 to 1,000 of them.
 
-**My request starts no build during its delay, and a burst costs one build** (rules 13 and 14)
+**My request starts no build during its delay, and a burst costs one build** (rules 10 and 11)
 - A runner neither tries for next.lock nor builds until the clock shows that its request's delay is over. Until then its only locks are its mark and a seat, which are in no runner's way.
 - A build that begins once the delay is over covers every request for its command that arrived during the delay.
 
-**A run in a copy leaves the original alone** (rule 16)
+**A run in a copy leaves the original alone** (rule 12)
 - A runner names its folder in the run that it records. The record that a process goes by has no run that names another folder.
 
-**Nobody is locked out by another's umask** (rule 17)
+**Nobody is locked out by another's umask** (rule 13)
 - onebuild changes its umask only to make a file, and then puts the caller's back.
 
 **Only tested:**
@@ -200,11 +200,11 @@ Each heading below is a rule, with its number in NOTES.md, and under it is the p
 - That a delay gets from the command line to the runner unchanged, that the build begins promptly once it's over, that another's build cuts it short, and that a burst then costs just one build.
 - That the names get from the command line to the build's file unchanged. That includes finding the right drafts and notices, and that a runner applies the right result to the ledger, trims it and changes it in no other way.
 - That a file of names that's damaged or removed makes a full build, that a build isn't full without cause, and that the folder stays small.
-- That different commands and folders get different hashes. A hash has 61 bits, so a collision by chance is very unlikely. That includes a new folder with a removed one's inode (rule 15).
+- That different commands and folders get different hashes. A hash has 61 bits, so a collision by chance is very unlikely. That includes a new folder with a removed one's inode (rule 9).
 - That a request and its command reach the runner and the gate unchanged, and that each lock and mark is taken on the right file and kept for long enough.
 - That a build gets its tag, that a killed or lost build's workers are gone before the next build begins, and that nothing else is killed.
 - That a launcher can tell whether it's inside a build.
-- That the default folder is the same for all of a user's callers in one working folder, and is private (rule 7). The tests run as one user, and overlays are only simulated.
+- That the default folder is the same for all of a user's callers in one working folder, and is private (rules 2 and 5). The tests run as one user, and overlays are only simulated.
 - That a copied folder of locks is told from its original and a renamed one isn't, and that a copy of hard links gets locks of its own.
 - That each file in a shared folder gets the right mode. No second user was tried.
 - That a crowd leaves the machine to the builds, and that its time grows in step with its size.
