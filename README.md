@@ -214,4 +214,4 @@ Each heading below is a rule, with its number in NOTES.md, and under it is the p
 
 **Checked at run time:** the record's checksum, and that only its last run is unfinished. A record that fails counts as damaged and is replaced, so a build that has outlived its runner is then forgotten, and the next can overlap it. A notice or a ledger with a wrong checksum counts as damaged too, as does a ledger that has missed a build. The owner and the mode of /tmp/onebuild-UID are checked on every call that uses it. The limits in package.stet keep onebuild from writing anywhere but its default folders and the one that `--dir` names.
 
-The tests run the launchers and runners on a simulated machine with kills, disk faults and power cuts, and compare each build's list, and when delayed builds begin, with plain models. The scripts in test/ use real processes, and include the stress demonstration and a queue of 100 different commands with half of their callers suspended. slow/burst.sh times 2,000 different commands, and is run by hand.
+The tests run the launchers and runners on a simulated machine with kills, disk faults and power cuts, and compare each build's list, and when delayed builds begin, with plain models. The scripts in test/ use real processes, and include the stress demonstration and a queue of 100 different commands with half of their callers suspended. slow/crowd_time.sh times 2,000 different commands, and is run by hand.

@@ -1,7 +1,7 @@
 #!/bin/sh
 # What real builds are told of the files that changed.
 set -eu
-. "$(dirname "$0")/checks.sh"
+. "$(dirname "$0")/helpers.sh"
 
 # This prints its list. Some names make it lose its runner, wait for a minute at most, or fail.
 cat > build.sh <<'END'

@@ -1,7 +1,7 @@
 #!/bin/sh
 # Cleaning the project takes nothing from onebuild.
 set -eu
-. "$(dirname "$0")/checks.sh"
+. "$(dirname "$0")/helpers.sh"
 
 # Like git clean, this removes all but the source.
 cat > clean <<'END'

@@ -1,7 +1,7 @@
 #!/bin/sh
 # A copied folder of locks is another folder, and a renamed one is the same.
 set -eu
-. "$(dirname "$0")/checks.sh"
+. "$(dirname "$0")/helpers.sh"
 
 # This goes on until the file hold is gone, for a minute at most.
 cat > linger <<'END'

@@ -1,7 +1,7 @@
 #!/bin/sh
 # Real requests that wait for the rest of their burst.
 set -eu
-. "$(dirname "$0")/checks.sh"
+. "$(dirname "$0")/helpers.sh"
 
 cat > build.sh <<'END'
 echo $1 >> journal

@@ -1,7 +1,7 @@
 #!/bin/sh
 # The gate turns into the command only once it's told to.
 set -eu
-. "$(dirname "$0")/checks.sh"
+. "$(dirname "$0")/helpers.sh"
 
 expect_exit 125 "$PROGRAM" gate touch built < /dev/null
 [ ! -e built ] || fail "the command ran, though the runner had died"

@@ -1,7 +1,7 @@
 #!/bin/sh
 # Which requests share a build, with real folders and arguments.
 set -eu
-. "$(dirname "$0")/checks.sh"
+. "$(dirname "$0")/helpers.sh"
 
 top=$PWD
 callers=

@@ -1,7 +1,7 @@
 #!/bin/sh
 # Kills and suspends real processes at chosen moments.
 set -eu
-. "$(dirname "$0")/checks.sh"
+. "$(dirname "$0")/helpers.sh"
 
 # Each build notes its runner, and goes on until the file hold is gone, for a minute at most.
 cat > build <<'END'

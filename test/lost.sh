@@ -1,7 +1,7 @@
 #!/bin/sh
 # What's spared when the processes of a build that nobody saw end are killed.
 set -eu
-. "$(dirname "$0")/checks.sh"
+. "$(dirname "$0")/helpers.sh"
 
 # This goes on until the file hold is gone, for a minute at most, and then says that it lived.
 cat > linger <<'END'

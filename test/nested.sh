@@ -1,7 +1,7 @@
 #!/bin/sh
 # Builds that call onebuild.
 set -eu
-. "$(dirname "$0")/checks.sh"
+. "$(dirname "$0")/helpers.sh"
 
 # The call is refused at once, and queues nothing.
 expect_exit 0 "$PROGRAM" run sh -c 'timeout 4 /proc/$PPID/exe run touch inner 2>&1; echo "got $?"'

@@ -1,7 +1,7 @@
 #!/bin/sh
 # What callers and the log get of all that a build prints.
 set -eu
-. "$(dirname "$0")/checks.sh"
+. "$(dirname "$0")/helpers.sh"
 
 expect_exit 1 "$PROGRAM" run sh -c \
   'echo compiling; echo "error: about.md" > /dev/stderr; echo "1 error" > /dev/stderr; exit 1'

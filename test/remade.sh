@@ -1,7 +1,7 @@
 #!/bin/sh
 # A project's first build is full, whatever was there before.
 set -eu
-. "$(dirname "$0")/checks.sh"
+. "$(dirname "$0")/helpers.sh"
 
 if [ "$(stat -f -c %T .)" = overlayfs ] || [ "$(stat -c %W .)" = 0 ]; then
   echo "this file system can't tell a new folder from a removed one" > "$SKIP_FILE"

@@ -1,7 +1,7 @@
 #!/bin/sh
 # Runs real commands through the built program.
 set -eu
-. "$(dirname "$0")/checks.sh"
+. "$(dirname "$0")/helpers.sh"
 
 expect_exit 0 "$PROGRAM" run true
 expect_exit 7 "$PROGRAM" run sh -c 'exit 7'

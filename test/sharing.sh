@@ -1,7 +1,7 @@
 #!/bin/sh
 # All who can write a folder of locks can use its files. The tests run as one user, so they go by modes.
 set -eu
-. "$(dirname "$0")/checks.sh"
+. "$(dirname "$0")/helpers.sh"
 
 for modes in 777:666 2770:660 755:600; do
   dir=locks-${modes%:*}

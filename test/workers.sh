@@ -2,7 +2,7 @@
 # Wherever a build puts a process, it's gone before the next build if the build was killed or nobody
 # saw how it ended, and it's left alone if the build was seen to exit.
 set -eu
-. "$(dirname "$0")/checks.sh"
+. "$(dirname "$0")/helpers.sh"
 
 # This goes on until the file hold is gone, for a minute at most. Only SIGKILL stops it sooner.
 cat > work <<'END'

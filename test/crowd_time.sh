@@ -1,8 +1,8 @@
 #!/bin/sh
 # A burst of different commands is over within two minutes, each with its own output and result.
-# slow/burst.sh passes a larger count.
+# slow/crowd_time.sh passes a larger count.
 set -eu
-. "$(dirname "$0")/checks.sh"
+. "$(dirname "$0")/helpers.sh"
 
 count=${1-120}
 echo 'sleep 0.01; echo $1 >> journal; echo page $1; exit $(($1 % 5))' > render

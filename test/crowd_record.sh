@@ -1,7 +1,7 @@
 #!/bin/sh
 # Queues many more commands than the record usually holds, with two callers for each.
 set -eu
-. "$(dirname "$0")/checks.sh"
+. "$(dirname "$0")/helpers.sh"
 
 commands=$(seq 100)
 callers=

@@ -1,7 +1,7 @@
 #!/bin/sh
 # One ulimit doesn't hide the helper of a build that a lost build asked for.
 set -eu
-. "$(dirname "$0")/checks.sh"
+. "$(dirname "$0")/helpers.sh"
 
 # The helper goes on until the file hold is gone, for a minute at most.
 cat > inner.sh <<'END'

@@ -2,7 +2,7 @@
 # Whatever a crowd is waiting for, it leaves the machine to the build. This counts how often its
 # processes go to sleep, which a slow or busy machine doesn't make any more often.
 set -eu
-. "$(dirname "$0")/checks.sh"
+. "$(dirname "$0")/helpers.sh"
 
 trap 'rm -f hold; stop_processes_of "$PWD/locks"' EXIT
 ask() { "$PROGRAM" --dir="$PWD/locks" run "$@" 2>> said & }

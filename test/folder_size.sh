@@ -1,7 +1,7 @@
 #!/bin/sh
 # However many requests and commands there have been, the next build leaves a small folder.
 set -eu
-. "$(dirname "$0")/checks.sh"
+. "$(dirname "$0")/helpers.sh"
 
 trap 'rm -f hold' EXIT
 cat > build.sh <<'END'
