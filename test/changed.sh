@@ -3,21 +3,20 @@
 set -eu
 . "$(dirname "$0")/helpers.sh"
 
-# This prints its list. Some names make it lose its runner, wait for a minute at most, or fail.
+# This prints its list. Some names make it lose its runner, linger, or fail.
 cat > build.sh <<'END'
 if [ -z "${ONEBUILD_CHANGED+set}" ]; then echo everything; exit 0; fi
 has() { grep -qxa "$1" "$ONEBUILD_CHANGED"; }
 if has lost.md && [ ! -e killed ]; then touch killed; kill -9 $PPID $$; fi
 if has slow.md && [ -e hold ]; then
   echo $PPID > runner
-  for _ in $(seq 3000); do [ -e hold ] || break; sleep 0.02; done
+  . ./linger
   cp "$ONEBUILD_CHANGED" "seen.$$"
 fi
 cat "$ONEBUILD_CHANGED"
 if has bad.md && [ -e misdeed ]; then sh misdeed; rm misdeed; exit 3; fi
 END
 
-trap 'rm -f hold' EXIT
 run() { "$PROGRAM" --dir locks run "$@" sh build.sh; }
 lines() { printf '%s\n' "$@"; }
 
@@ -76,7 +75,7 @@ expect_told "$(lines bad.md c.md)" --changed c.md
 expect_told lost.md --changed lost.md
 
 # A name that's given again during a build stays owed, and so does a killed waiter's.
-touch hold
+hold
 queue slow
 mv slow.out first.out
 await test -s runner
@@ -84,7 +83,7 @@ queue z
 kill -9 $!
 queue slow
 queue x
-rm hold
+let_go
 wait
 expect_file first.out slow.md
 for caller in slow x; do expect_file $caller.out "$(lines slow.md x.md z.md)"; done
@@ -96,13 +95,13 @@ ONEBUILD_CHANGED=build.sh expect_told d.md --changed d.md
 
 # A list stays as it is while its build outlives its runner.
 rm runner seen.*
-touch hold
+hold
 queue slow
 await test -s runner
 kill -9 $! "$(cat runner)"
 queue y
 sleep 0.3
-rm hold
+let_go
 wait
 cat seen.* > out
 expect_file out slow.md

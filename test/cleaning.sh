@@ -8,17 +8,14 @@ cat > clean <<'END'
 for name in $(ls -A); do [ "$name" = page.md ] || rm -rf "$name"; done
 END
 
-# A build goes on until the file hold is gone, for a minute at most.
 cat > build <<'END'
 page=$(cat page.md)
 echo begin >> ../journal
-for _ in $(seq 3000); do [ -e ../hold ] || break; sleep 0.02; done
+. ../linger
 echo "$page" > site
 echo end >> ../journal
 END
 
-top=$PWD
-trap 'rm -f "$top/hold"' EXIT
 mkdir project
 cd project
 callers=
@@ -32,7 +29,7 @@ save() {
 }
 
 expect_two_builds() {
-  rm ../hold
+  let_go
   for caller in $callers; do wait "$caller" || fail "a caller got $?"; done
   expect_file ../journal "$(printf 'begin\nend\nbegin\nend')"
   expect_file site "save $1"
@@ -41,7 +38,7 @@ expect_two_builds() {
 }
 
 # It's cleaned during a build, with a caller queued.
-touch ../hold
+hold
 save 1 'sh ../build'
 await test -s ../journal
 save 2 'sh ../build'
@@ -50,7 +47,7 @@ save 3 'sh ../build'
 expect_two_builds 3
 
 # The build itself begins by cleaning.
-touch ../hold
+hold
 for n in $(seq 12); do
   save "$n" 'sh ../clean; sh ../build'
   await test -s ../journal

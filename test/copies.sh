@@ -3,25 +3,13 @@
 set -eu
 . "$(dirname "$0")/helpers.sh"
 
-# This goes on until the file hold is gone, for a minute at most.
-cat > linger <<'END'
-for _ in $(seq 3000); do [ -e ../hold ] || break; sleep 0.02; done
-END
-
-cat > build.sh <<'END'
-if [ -n "$ONEBUILD_CHANGED" ]; then echo $(cat "$ONEBUILD_CHANGED"); else echo everything; fi
-[ ! -e bad ] || exit 3
-END
-
-top=$PWD
-trap 'rm -f "$top/hold"' EXIT
 run() { timeout 20 "$PROGRAM" --dir .locks run "$@"; }
 
 start_case() {
   cd "$top"
   rm -rf blog shop
   mkdir blog
-  touch hold
+  hold
   cd blog
 }
 
@@ -33,7 +21,7 @@ expect_copy_builds() {
 start_case
 expect_exit 0 run sh -c '(sh ../linger; echo lived > helper) & cp -r . ../shop'
 expect_copy_builds
-rm ../hold
+let_go
 await test -s helper
 
 # A running build is neither waited for nor killed.
@@ -42,7 +30,7 @@ run sh -c 'echo half > site; sh ../linger; echo whole > site' 2> ../said &
 await test -s site
 cp -a . ../shop
 expect_copy_builds
-rm ../hold
+let_go
 expect_exit 0 wait $!
 expect_file site whole
 
@@ -53,18 +41,18 @@ expect_file out 'shop built'
 
 # A renamed project keeps its success and its names, and its lost build's worker is still killed.
 start_case
-expect_exit 0 run sh ../build.sh
+expect_exit 0 run sh ../print_list
 touch bad
-expect_exit 3 run --changed a.md sh ../build.sh
+expect_exit 3 run --changed a.md sh ../print_list
 rm bad
 "$PROGRAM" --dir .locks run sh -c '(sh ../linger; echo old > site) & echo $PPID $$ > ids; wait' 2> err &
 await test -s ids
 kill -9 $! $(cat ids)
 mv ../blog ../shop
-expect_exit 0 run --changed b.md sh ../build.sh
+expect_exit 0 run --changed b.md sh ../print_list
 expect_file out 'a.md b.md'
 echo new > site
-rm ../hold
+let_go
 sleep 0.5
 expect_file site new
 
@@ -111,7 +99,7 @@ do
 
     cd ../blog
     [ "$("$PROGRAM" --dir .locks status 2>&1 | cut -c -30)" = "$before" ] || fail "status changed"
-    rm ../hold
+    let_go
     for caller in $callers; do expect_exit 0 wait $caller; done
     await test -s worker
   done

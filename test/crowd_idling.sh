@@ -4,7 +4,7 @@
 set -eu
 . "$(dirname "$0")/helpers.sh"
 
-trap 'rm -f hold; stop_processes_of "$PWD/locks"' EXIT
+at_exit 'stop_processes_of "$PWD/locks"'
 ask() { "$PROGRAM" --dir="$PWD/locks" run "$@" 2>> said & }
 has_all_waiting() { [ "$(grep -c 'waiting for build' said)" = 400 ]; }
 
@@ -15,8 +15,8 @@ sleeps() {
 failures=0
 for request in 'true $n' 'true' '--delay 60000 true $n'; do
   rm -f said
-  touch hold
-  ask sh -c 'for _ in $(seq 600); do [ -e hold ] || break; sleep 0.1; done'
+  hold
+  ask sh linger
   await test -s said
   for n in $(seq 400); do eval "ask $request"; done
   await has_all_waiting
@@ -34,7 +34,7 @@ for request in 'true $n' 'true' '--delay 60000 true $n'; do
   fi
 
   stop_processes_of "$PWD/locks"
-  rm hold
+  let_go
   wait
   expect_exit 0 "$PROGRAM" --dir="$PWD/locks" run true
 done

@@ -8,16 +8,16 @@ callers=
 
 # A failure mustn't leave the suspended callers behind.
 suspended=
-trap 'rm -f hold; [ -z "$suspended" ] || kill -CONT $suspended' EXIT
+at_exit '[ -z "$suspended" ] || kill -CONT $suspended'
 
 ask() {
   "$PROGRAM" run sh -c "echo $1 >> journal; echo $1; exit $1" > "$2.out" 2> "$2.err" &
   callers="$callers $1:$2:$!"
 }
 
-# The first build goes on until the file hold is gone, for a minute at most.
-touch hold journal
-"$PROGRAM" run sh -c 'for _ in $(seq 3000); do [ -e hold ] || break; sleep 0.02; done' 2> err &
+touch journal
+hold
+"$PROGRAM" run sh linger 2> err &
 await test -s err
 
 for n in $commands; do ask "$n" "awake-$n"; done
@@ -42,7 +42,7 @@ expect_results() {
 
 # With half of them suspended, every run has to be kept, and the record outgrows a page.
 kill -STOP $suspended
-rm hold
+let_go
 expect_results $awake
 [ "$(wc -c < "$(state_folder)/build.lock")" -gt 4096 ] || fail "the record should have outgrown a page"
 kill -CONT $suspended

@@ -6,7 +6,7 @@ set -eu
 
 count=${1-120}
 echo 'sleep 0.01; echo $1 >> journal; echo page $1; exit $(($1 % 5))' > render
-trap 'stop_processes_of "$PWD/locks"' EXIT
+at_exit 'stop_processes_of "$PWD/locks"'
 touch results
 deadline=$(($(date +%s) + 120))
 for n in $(seq "$count"); do

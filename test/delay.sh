@@ -3,11 +3,7 @@
 set -eu
 . "$(dirname "$0")/helpers.sh"
 
-cat > build.sh <<'END'
-echo $1 >> journal
-if [ -n "$ONEBUILD_CHANGED" ]; then echo $(cat "$ONEBUILD_CHANGED"); else echo everything; fi
-[ ! -e bad ] || exit 3
-END
+echo 'echo $1 >> journal; . ./print_list' > build.sh
 
 run() { "$PROGRAM" --dir locks run "$@"; }
 lines() { printf '%s\n' "$@"; }

@@ -3,17 +3,14 @@
 set -eu
 . "$(dirname "$0")/helpers.sh"
 
-trap 'rm -f hold' EXIT
 cat > build.sh <<'END'
 [ -z "${ONEBUILD_CHANGED-}" ] || { cat "$ONEBUILD_CHANGED"; exit 1; }
 END
 
 expect_exit 0 "$PROGRAM" --dir locks run sh build.sh
 
-# The first build goes on until the file hold is gone, for a minute at most.
-touch hold
-"$PROGRAM" --dir locks run sh -c \
-  'for _ in $(seq 3000); do [ -e hold ] || break; sleep 0.02; done' 2> err &
+hold
+"$PROGRAM" --dir locks run sh linger 2> err &
 await test -s err
 
 # Each of these is killed in the queue with its runner, so only its notice is left.
@@ -32,7 +29,7 @@ done
 
 # So is a draft, if a launcher is killed as it writes.
 echo half > locks/request-1.draft
-rm hold
+let_go
 wait
 
 expect_exit 0 "$PROGRAM" --dir locks run true

@@ -1,4 +1,25 @@
-# Helpers for the scripts in this folder.
+# Helpers for the scripts in this folder. Each script starts in an empty folder, where this puts the
+# two commands that most of them build with: linger and print_list.
+
+top=$PWD
+
+# linger goes on from `hold` until `let_go`, for a minute at most. To add no process, source it.
+cat > linger <<END
+for _ in \$(seq 3000); do [ -e "$top/hold" ] || break; sleep 0.02; done
+END
+
+hold() { touch "$top/hold"; }
+let_go() { rm -f "$top/hold"; }
+
+# However a script ends, it lets go, and then runs the last command that it gave this.
+at_exit() { trap "let_go; $1" EXIT; }
+at_exit :
+
+# print_list prints its names on one line, or else "everything". It fails if there's a file called bad.
+cat > print_list <<'END'
+if [ -n "$ONEBUILD_CHANGED" ]; then echo $(cat "$ONEBUILD_CHANGED"); else echo everything; fi
+[ ! -e bad ] || exit 3
+END
 
 fail() {
   echo "$*"

@@ -3,7 +3,6 @@
 set -eu
 . "$(dirname "$0")/helpers.sh"
 
-top=$PWD
 callers=
 
 # Queues a request from a folder, and saves what its caller sees under a name.
@@ -16,9 +15,8 @@ ask() {
   await test -s "$name.err"
 }
 
-# The first build goes on until the file hold is gone, for a minute at most.
-touch hold
-ask first . sh -c 'for _ in $(seq 3000); do [ -e hold ] || break; sleep 0.02; done'
+hold
+ask first . sh linger
 
 mkdir blog shop
 ln -s shop link
@@ -31,7 +29,7 @@ ask apart . printf '[%s]' a b
 ask byte_376 . printf %s "$(printf '\376')"
 ask byte_377 . printf %s "$(printf '\377')"
 
-rm hold
+let_go
 for caller in $callers; do wait "$caller"; done
 
 # Two projects get a build each, and two paths to one project share one.

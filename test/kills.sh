@@ -3,17 +3,17 @@
 set -eu
 . "$(dirname "$0")/helpers.sh"
 
-# Each build notes its runner, and goes on until the file hold is gone, for a minute at most.
+# Each build notes its runner, and lingers.
 cat > build <<'END'
 echo $PPID > runner
 echo begin >> journal
-for _ in $(seq 3000); do [ -e hold ] || break; sleep 0.02; done
+. ./linger
 echo end >> journal
 END
 
 start_case() {
   rm -f journal runner
-  touch hold
+  hold
 }
 
 expect_builds() { expect_file journal "$(for _ in $(seq "$1"); do printf 'begin\nend\n'; done)"; }
@@ -28,7 +28,7 @@ kill -9 $first "$(cat runner)"
 second=$!
 sleep 0.5
 expect_file journal begin
-rm hold
+let_go
 wait $second
 expect_builds 2
 
@@ -40,7 +40,7 @@ await test -s journal
 suspended=$!
 await has_child $suspended
 kill -STOP $suspended
-rm hold
+let_go
 code=0
 timeout 30 "$PROGRAM" run sh build || code=$?
 before=$(cat journal)
@@ -56,7 +56,7 @@ caller=$!
 await test -s journal
 kill -9 "$(cat leader)"
 expect_exit 137 wait $caller
-rm hold
+let_go
 sleep 0.5
 expect_file journal begin
 
@@ -67,7 +67,7 @@ caller=$!
 await test -s journal
 kill "$(cat leader)"
 expect_exit 143 wait $caller
-rm hold
+let_go
 sleep 0.5
 expect_file journal begin
 
@@ -84,7 +84,7 @@ await test -s journal
 kill -9 "$(cat launcher)"
 await test -e closed
 expect_file journal begin
-rm hold
+let_go
 await grep -q end journal
 
 # A helper runs on, and holds up neither the next request nor a reader of the caller's output.

@@ -3,10 +3,10 @@
 set -eu
 . "$(dirname "$0")/helpers.sh"
 
-# This goes on until the file hold is gone, for a minute at most, and then says that it lived.
-cat > linger <<'END'
+# This lingers, and then says that it lived.
+cat > survive <<'END'
 touch "$1.began"
-for _ in $(seq 3000); do [ -e hold ] || break; sleep 0.02; done
+. ./linger
 touch "$1.lived"
 END
 
@@ -14,23 +14,22 @@ cat > build <<'END'
 echo $$ > leader
 echo $PPID > runner
 export -p > variables
-sh linger worker &
+sh survive worker &
 until [ -e finish -o ! -e hold ]; do sleep 0.02; done
 touch build.lived
 END
 
-trap 'rm -f hold' EXIT
-touch hold
+hold
 
 # A helper of an earlier build, and one of another folder's.
-expect_exit 0 "$PROGRAM" run sh -c 'sh linger earlier &'
+expect_exit 0 "$PROGRAM" run sh -c 'sh survive earlier &'
 "$PROGRAM" run sh build 2> first.err &
 first=$!
 await test -e worker.began
-expect_exit 0 "$PROGRAM" --dir other run sh -c 'sh linger other &'
+expect_exit 0 "$PROGRAM" --dir other run sh -c 'sh survive other &'
 
 # A stranger that's younger than the build, and has its variables, its folder and its output.
-(. ./variables && exec setsid sh linger stranger) >> "/proc/$(cat leader)/fd/1" &
+(. ./variables && exec setsid sh survive stranger) >> "/proc/$(cat leader)/fd/1" &
 await test -e stranger.began
 
 # While the build's own process lives, neither it nor its worker is touched.
@@ -43,7 +42,7 @@ touch finish
 wait $second
 [ -e build.lived ] || fail "the build's own process was killed"
 
-rm hold
+let_go
 for name in earlier other stranger; do await test -e $name.lived; done
 sleep 0.2
 [ ! -e worker.lived ] || fail "the worker was left alone"
@@ -53,29 +52,29 @@ sleep 0.2
 cat > watcher <<'END'
 until grep -q '^State:.Z' "/proc/$1/status"; do [ -e hold ] || exit; sleep 0.02; done
 for name in a b; do "$PROGRAM" run echo "built $name" > $name.out 2> $name.err & done
-sh linger watcher
+sh survive watcher
 END
 
-touch hold
+hold
 rm runner
-"$PROGRAM" run sh -c 'echo $$ > leader; sh watcher $$ & echo $PPID > runner; sh linger leader' 2> err &
+"$PROGRAM" run sh -c 'echo $$ > leader; sh watcher $$ & echo $PPID > runner; sh survive leader' 2> err &
 first=$!
 await test -s runner
 
 # The runner is stopped before it's killed, so it holds the lock until both are in the queue.
 kill -9 $first
 kill -STOP "$(cat runner)"
-trap 'rm -f hold; kill -CONT "$(cat runner)"' EXIT
+at_exit 'kill -CONT "$(cat runner)"'
 kill -9 "$(cat leader)"
 await test -s a.err -a -s b.err
 kill -9 "$(cat runner)"
-trap 'rm -f hold' EXIT
+at_exit :
 for name in a b; do
   await grep -q succeeded $name.err
   expect_file $name.out "built $name"
 done
 
-rm hold
+let_go
 sleep 0.2
 [ ! -e watcher.lived ] || fail "the helper was left alone"
 

@@ -13,10 +13,6 @@ expect_file out "$(printf 'one\ntwo\nthree\nthree\nfour')"
 kill "$(cat helper)"
 
 state=$(state_folder)
-trap 'rm -f hold' EXIT
-
-# This goes on until the file hold is gone, for a minute at most.
-echo 'for _ in $(seq 3000); do [ -e hold ] || break; sleep 0.02; done' > linger
 
 # Prints the path of the log of the build whose result is in a file.
 log_in() { echo "$state/build-$(sed -n 's/^onebuild: build \(.*\) succeeded$/\1/p' "$1").log"; }
@@ -48,7 +44,7 @@ printf 'no newline \0 \377'
 END
 
 sh chatter 2>&1 | cat > wanted
-touch hold
+hold
 "$PROGRAM" run sh linger 2> first.err &
 await test -s first.err
 callers=
@@ -57,12 +53,12 @@ for name in a b; do
   callers="$callers $!"
   await test -s $name.err
 done
-rm hold
+let_go
 for caller in $callers; do wait "$caller"; done
 for seen in a.out b.out "$(log_in a.err)"; do cmp wanted "$seen"; done
 
 # A build's last words arrive though a helper keeps its output open, or never stops printing.
-touch hold
+hold
 for helper in 'sh linger' 'timeout 0.2 yes ""'; do
   for _ in $(seq 5); do
     expect_exit 0 timeout 20 "$PROGRAM" run sh -c "$helper & seq -s ' ' 50000 > /dev/stderr"
@@ -70,14 +66,14 @@ for helper in 'sh linger' 'timeout 0.2 yes ""'; do
       || fail "output was lost beside the helper $helper"
   done
 done
-rm hold
+let_go
 
 # A helper prints for as long as it lives, and then nothing is left that has the log open.
-touch hold
+hold
 expect_exit 0 "$PROGRAM" run sh -c '(sh linger; seq 100000 > /dev/stdout; echo last) & echo first'
 log=$(log_in err)
 expect_exit 0 timeout 20 "$PROGRAM" run true
-rm hold
+let_go
 await grep -q last "$log"
 (echo first; seq 100000; echo last) | cmp - "$log"
 is_closed() { ! ls -l /proc/[0-9]*/fd 2> /dev/null | grep -qF "$log"; }
@@ -90,12 +86,12 @@ fi'
 (echo before; seq 100000; echo again) | cmp - out
 
 # So does a helper of that build, until the next request.
-touch hold
+hold
 "$PROGRAM" run sh -c '(sh linger; sleep 0.3; echo late; touch lived) & echo $PPID > runner; sh linger' \
   2> err &
 await test -s runner
 kill -9 $! "$(cat runner)"
-rm hold
+let_go
 await test -e lived
 
 # A killed build's last words arrive.
@@ -116,12 +112,12 @@ expect_exit 0 "$PROGRAM" run sh -c 'echo before; sleep 0.5
 grep -q 'output may be missing' err || fail "output was lost without a word"
 
 # A caller that doesn't read holds up neither its build nor the next request.
-touch hold
+hold
 "$PROGRAM" run sh -c 'seq 500000; touch printed' 2> err | { sh linger; cksum > sum; } &
 slow=$!
 await test -e printed
 expect_exit 0 timeout 20 "$PROGRAM" run true
-rm hold
+let_go
 wait $slow
 expect_file sum "$(seq 500000 | cksum)"
 

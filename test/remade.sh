@@ -8,16 +8,12 @@ if [ "$(stat -f -c %T .)" = overlayfs ] || [ "$(stat -c %W .)" = 0 ]; then
   exit
 fi
 
-cat > build.sh <<'END'
-if [ -n "$ONEBUILD_CHANGED" ]; then echo $(cat "$ONEBUILD_CHANGED"); else echo everything; fi
-END
-
 # The folder of locks is made first, so that each project can get the last one's inode.
 mkdir locks
 for option in --dir=../locks ''; do
   for site in blog shop shop; do
     mkdir $site
-    told=$(cd $site; for page in a b; do "$PROGRAM" $option run --changed $page.md sh ../build.sh; done)
+    told=$(cd $site; for page in a b; do "$PROGRAM" $option run --changed $page.md sh ../print_list; done)
     [ -n "$option" ] || (cd $site; remove_state)
     rmdir $site
     [ "$(echo $told)" = 'everything b.md' ] || fail "a new $site's builds were told: $(echo $told)"

@@ -4,11 +4,11 @@
 set -eu
 . "$(dirname "$0")/helpers.sh"
 
-# This goes on until the file hold is gone, for a minute at most. Only SIGKILL stops it sooner.
+# This lingers, and only SIGKILL stops it sooner.
 cat > work <<'END'
 trap '' HUP INT TERM
 touch working
-for _ in $(seq 3000); do [ -e hold ] || break; sleep 0.02; done
+. ./linger
 END
 
 # The worker has the lock on the file busy for as long as it exists.
@@ -24,7 +24,6 @@ cat > hopper <<'END'
 if [ -e hold -a "$1" -gt 0 ]; then sh hopper $(($1 - 1)) & fi
 END
 
-trap 'rm -f hold' EXIT
 failures=0
 
 report() {
@@ -35,7 +34,8 @@ report() {
 # Starts a build that runs the worker in the given way, and queues one that says whether it's gone.
 start_builds() {
   rm -f working
-  touch hold stay
+  touch stay
+  hold
   "$PROGRAM" run sh -c "echo \$\$ > leader; echo \$PPID > runner; $1 &
     while [ -e stay -a -e hold ]; do sleep 0.02; done" 2> first.err &
   first=$!
@@ -47,7 +47,7 @@ start_builds() {
 }
 
 end_worker() {
-  rm hold
+  let_go
   flock busy true
 }
 
