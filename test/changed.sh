@@ -17,22 +17,16 @@ cat "$ONEBUILD_CHANGED"
 if has bad.md && [ -e misdeed ]; then sh misdeed; rm misdeed; exit 3; fi
 END
 
-run() { "$PROGRAM" --dir locks run "$@" sh build.sh; }
-lines() { printf '%s\n' "$@"; }
+locks=locks
+build() { run "$@" sh build.sh; }
+queue_page() { queue "$1" --changed "$1.md" sh build.sh; }
 
 # Asks for a build with the options after the first argument, which is what it has to be told.
 expect_told() {
   told=$1
   shift
-  expect_exit 0 run "$@"
+  expect_exit 0 build "$@"
   lines "$told" | cmp -s - out || fail "expected the list '$told', but got '$(cat out)'"
-}
-
-# Queues a request for one page, and sets $! to its launcher.
-queue() {
-  rm -f "$1.err"
-  "$PROGRAM" --dir locks run --changed "$1.md" sh build.sh > "$1.out" 2> "$1.err" &
-  await test -s "$1.err"
 }
 
 expect_told everything --changed a.md
@@ -45,7 +39,7 @@ expect_told "$(printf ' \n--\n-x\n/no/../such\ncr\r\n\200\n\303\251\n\377')" \
   --changed ' ' --changed=/no/../such --changed "$(printf 'cr\r')"
 
 # After the program, the option is the program's.
-expect_exit 0 "$PROGRAM" --dir locks run echo --changed a.md
+expect_exit 0 run echo --changed a.md
 expect_file out '--changed a.md'
 
 # A failed build's names go to the next, whatever it did to its list.
@@ -58,17 +52,17 @@ for misdeed in \
   'rm "$ONEBUILD_CHANGED"; mkdir -p "$ONEBUILD_CHANGED/inside"'
 do
   echo "$misdeed" > misdeed
-  expect_exit 3 run --changed bad.md
+  expect_exit 3 build --changed bad.md
   expect_file out bad.md
   expect_told "$(lines bad.md c.md)" --changed c.md
   [ "$(ls -d locks/*.changed | wc -l)" = 1 ] || fail "a list was left after: $misdeed"
 done
 
 # A refused request leaves nothing owed.
-expect_exit 2 run --changed refused.md --changed ''
-expect_exit 2 run --changed refused.md --changed "$(lines two lines)"
+expect_exit 2 build --changed refused.md --changed ''
+expect_exit 2 build --changed refused.md --changed "$(lines two lines)"
 echo '"$PROGRAM" --dir locks run --changed nested.md sh build.sh; echo $? > nested' > misdeed
-expect_exit 3 run --changed bad.md
+expect_exit 3 build --changed bad.md
 expect_file nested 125
 expect_told "$(lines bad.md c.md)" --changed c.md
 
@@ -76,13 +70,13 @@ expect_told lost.md --changed lost.md
 
 # A name that's given again during a build stays owed, and so does a killed waiter's.
 hold
-queue slow
+queue_page slow
 mv slow.out first.out
 await test -s runner
-queue z
+queue_page z
 kill -9 $!
-queue slow
-queue x
+queue_page slow
+queue_page x
 let_go
 wait
 expect_file first.out slow.md
@@ -96,10 +90,10 @@ ONEBUILD_CHANGED=build.sh expect_told d.md --changed d.md
 # A list stays as it is while its build outlives its runner.
 rm runner seen.*
 hold
-queue slow
+queue_page slow
 await test -s runner
 kill -9 $! "$(cat runner)"
-queue y
+queue_page y
 sleep 0.3
 let_go
 wait
@@ -121,7 +115,7 @@ long=$(printf '%020000d' 0)
 
 # So does a list that can't be, though the ledger can't be saved either.
 echo : > misdeed
-expect_exit 3 run --changed bad.md --changed "$long"
+expect_exit 3 build --changed bad.md --changed "$long"
 (ulimit -f 16 && expect_told everything --changed a.md)
 expect_told e.md --changed e.md
 

@@ -18,22 +18,17 @@ END
 
 mkdir project
 cd project
-callers=
 
 save() {
   echo "save $1" > page.md
-  rm -f ../said
-  "$PROGRAM" run sh -c "$2" 2> ../said &
-  callers="$callers $!"
-  await test -s ../said
+  queue "../save-$1" sh -c "$2"
 }
 
 expect_two_builds() {
   let_go
-  for caller in $callers; do wait "$caller" || fail "a caller got $?"; done
-  expect_file ../journal "$(printf 'begin\nend\nbegin\nend')"
+  expect_callers_succeed
+  expect_builds ../journal 2
   expect_file site "save $1"
-  callers=
   rm ../journal
 }
 
@@ -56,7 +51,7 @@ expect_two_builds 12
 
 # A build finds nothing of onebuild's in the project.
 echo hello > page.md
-"$PROGRAM" run sh -c 'ls -A; cat page.md' > ../out 2> ../said
+run sh -c 'ls -A; cat page.md' > ../out 2> ../said
 expect_file ../out "$(printf 'page.md\nsite\nhello')"
 
 # The folder is private, and goes by the working folder alone, however that was reached.
@@ -74,7 +69,7 @@ cd "$top"
 rm -r renamed
 mkdir renamed
 cd renamed
-if [ "$(stat -f -c %T .)" != overlayfs ] && [ "$(stat -c %W .)" != 0 ]; then
+if has_creation_times; then
   [ "$(state_folder)" != "$state" ] || fail "a new project got the folder of a removed one"
 fi
 rm -r "$state"

@@ -3,12 +3,13 @@
 set -eu
 . "$(dirname "$0")/helpers.sh"
 
-run() { timeout 20 "$PROGRAM" --dir .locks run "$@"; }
+locks=.locks
 
 start_case() {
   cd "$top"
   rm -rf blog shop
   mkdir blog
+  callers=
   hold
   cd blog
 }
@@ -45,7 +46,7 @@ expect_exit 0 run sh ../print_list
 touch bad
 expect_exit 3 run --changed a.md sh ../print_list
 rm bad
-"$PROGRAM" --dir .locks run sh -c '(sh ../linger; echo old > site) & echo $PPID $$ > ids; wait' 2> err &
+start ../lost sh -c '(sh ../linger; echo old > site) & echo $PPID $$ > ids; wait'
 await test -s ids
 kill -9 $! $(cat ids)
 mv ../blog ../shop
@@ -70,14 +71,11 @@ do
   for state in running queued lost; do
     echo "$way, $state"
     start_case
-    "$PROGRAM" --dir .locks run sh -c \
-      '(sh ../linger; echo > worker) & echo $PPID $$ > ids; sh ../linger; wait' 2> ../said &
-    callers=$!
+    start ../first sh -c '(sh ../linger; echo > worker) & echo $PPID $$ > ids; sh ../linger; wait'
     await test -s ids
     case $state in
       queued)
-        run true 2> ../queued &
-        callers="$callers $!"
+        start ../second true
         await sh -c '"$PROGRAM" --dir .locks status 2>&1 | grep -q follow-up' ;;
       lost)
         kill -9 $callers $(cat ids)
@@ -95,12 +93,12 @@ do
       burst="$burst $!"
     done
     for caller in $burst; do expect_exit 0 wait $caller; done
-    expect_file journal "$(for _ in $burst; do printf 'begin\nend\n'; done)"
+    expect_builds journal 8
 
     cd ../blog
     [ "$("$PROGRAM" --dir .locks status 2>&1 | cut -c -30)" = "$before" ] || fail "status changed"
     let_go
-    for caller in $callers; do expect_exit 0 wait $caller; done
+    expect_callers_succeed
     await test -s worker
   done
 done

@@ -6,13 +6,14 @@ set -eu
 
 count=${1-120}
 echo 'sleep 0.01; echo $1 >> journal; echo page $1; exit $(($1 % 5))' > render
-at_exit 'stop_processes_of "$PWD/locks"'
+locks=$PWD/locks
+at_exit stop_launchers_and_runners
 touch results
 deadline=$(($(date +%s) + 120))
 for n in $(seq "$count"); do
   (
     code=0
-    got=$("$PROGRAM" --dir="$PWD/locks" run sh render "$n" 2> /dev/null) || code=$?
+    got=$("$PROGRAM" --dir="$locks" run sh render "$n" 2> /dev/null) || code=$?
     echo "$n $code $got" >> results
   ) &
 done

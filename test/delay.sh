@@ -5,8 +5,7 @@ set -eu
 
 echo 'echo $1 >> journal; . ./print_list' > build.sh
 
-run() { "$PROGRAM" --dir locks run "$@"; }
-lines() { printf '%s\n' "$@"; }
+locks=locks
 
 # A request that comes alone sits out all of its delay, and says so.
 asked=$(date +%s%3N)
@@ -29,7 +28,7 @@ expect_file err "$(lines 'onebuild: build 2 covers this request' 'onebuild: buil
 # A burst costs one build, which is told all of its names.
 expect_exit 0 run sh build.sh site
 for page in c a d b; do
-  run --delay 3000 --changed $page.md sh build.sh site > $page.out 2> $page.err &
+  start $page --delay 3000 --changed $page.md sh build.sh site
   sleep 0.1
 done
 expect_file journal site
@@ -40,8 +39,7 @@ expect_file journal "$(lines site site)"
 # A build that begins during a delay covers that request, and its caller waits no more.
 rm journal
 touch bad
-timeout 30 "$PROGRAM" --dir locks run --changed a.md --delay 60000 sh build.sh site \
-  > slow.out 2> slow.err &
+run --changed a.md --delay 60000 sh build.sh site > slow.out 2> slow.err &
 await test -s slow.err
 expect_exit 3 run --delay 200 --changed b.md sh build.sh site
 expect_file out 'a.md b.md'
@@ -54,15 +52,14 @@ rm bad
 
 # Another command goes ahead meanwhile. A launcher that's killed in its delay still gets its build.
 rm journal
-"$PROGRAM" --dir locks run --delay 3000 sh build.sh site 2> site.err &
-await test -s site.err
+queue site --delay 3000 sh build.sh site
 kill -9 $!
 expect_exit 0 run sh build.sh feed
 await grep -q site journal
 expect_file journal "$(lines feed site)"
 
 # Time behind a running build counts towards the delay.
-run sh -c 'touch begun; sleep 3' 2> long.err &
+start long sh -c 'touch begun; sleep 3'
 await test -e begun
 expect_exit 0 timeout 5 "$PROGRAM" --dir locks run --delay 3000 sh build.sh other
 expect_file out everything

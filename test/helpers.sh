@@ -21,10 +21,49 @@ if [ -n "$ONEBUILD_CHANGED" ]; then echo $(cat "$ONEBUILD_CHANGED"); else echo e
 [ ! -e bad ] || exit 3
 END
 
+# The folder of locks that the helpers below use. If a script sets none, they use the default.
+locks=
+
+# Asks for a build, and gives up after 20 seconds.
+run() { timeout 20 "$PROGRAM" ${locks:+"--dir=$locks"} run "$@"; }
+
+# `start NAME ARGUMENTS` asks for one in the background, and saves what the caller sees in NAME.out
+# and NAME.err. It sets $! to the launcher, and adds that to $callers.
+callers=
+start() {
+  saved_as=$1
+  shift
+  "$PROGRAM" ${locks:+"--dir=$locks"} run "$@" > "$saved_as.out" 2> "$saved_as.err" &
+  callers="$callers $!"
+}
+
+# Does the same, and returns once the request is in the queue or has its build.
+queue() {
+  rm -f "$1.err"
+  start "$@"
+  await test -s "$1.err"
+}
+
+expect_callers_succeed() {
+  for caller in $callers; do wait "$caller" || fail "a caller got $?"; done
+  callers=
+}
+
+lines() { printf '%s\n' "$@"; }
+
 fail() {
   echo "$*"
   exit 1
 }
+
+# A loop can report each case that fails, and go on.
+failures=0
+report() {
+  echo "$*"
+  failures=$((failures + 1))
+}
+
+expect_none_reported() { [ $failures = 0 ] || fail "$failures of the cases failed"; }
 
 # Runs a command, saves what it prints in the files out and err, and checks its exit code.
 expect_exit() {
@@ -39,6 +78,9 @@ expect_file() {
   [ "$(cat "$1")" = "$2" ] || fail "expected '$2' in $1, but got '$(cat "$1")'"
 }
 
+# Checks a journal in which each build writes begin and then end. Takes the file and their number.
+expect_builds() { expect_file "$1" "$(for _ in $(seq "$2"); do lines begin end; done)"; }
+
 # Waits up to 30 seconds for a command to succeed.
 await() {
   for _ in $(seq 1500); do
@@ -48,16 +90,20 @@ await() {
   fail "gave up waiting for: $*"
 }
 
-has_child() { grep -qs "^PPid:.$1\$" /proc/[0-9]*/status; }
+children_of() { grep -ls "^PPid:.$1\$" /proc/[0-9]*/status | cut -d / -f 3; }
+has_child() { [ -n "$(children_of "$1")" ]; }
+
+# Whether this file system can tell a new folder from a removed one.
+has_creation_times() { [ "$(stat -f -c %T .)" != overlayfs ] && [ "$(stat -c %W .)" != 0 ]; }
 
 # The default folder for the locks and logs of the working folder.
 state_folder() { "$PROGRAM" status 2>&1 > /dev/null | sed -n 's/^onebuild: locks and logs are in //p'; }
 remove_state() { rm -r "$(state_folder)"; }
 
-# The launchers and runners that were given this folder of locks, by its absolute path.
-processes_of() { echo "--dir=$1" | grep -lsFf - /proc/[0-9]*/cmdline | cut -d / -f 3; }
+# The launchers and runners that were given $locks, which has to be an absolute path.
+launchers_and_runners() { echo "--dir=$locks" | grep -lsFf - /proc/[0-9]*/cmdline | cut -d / -f 3; }
 
 # Kills them, and any runner that a launcher starts meanwhile.
-stop_processes_of() {
-  for _ in 1 2; do kill -9 $(processes_of "$1") 2> /dev/null || true; done
+stop_launchers_and_runners() {
+  for _ in 1 2; do kill -9 $(launchers_and_runners) 2> /dev/null || true; done
 }

@@ -3,34 +3,27 @@
 set -eu
 . "$(dirname "$0")/helpers.sh"
 
-callers=
-
-# Queues a request from a folder, and saves what its caller sees under a name.
-ask() {
-  name=$1
-  folder=$2
-  shift 2
-  (cd "$folder" && exec "$PROGRAM" --dir "$top/state" run "$@") > "$name.out" 2> "$name.err" &
-  callers="$callers $!"
-  await test -s "$name.err"
-}
-
+locks=$top/state
 hold
-ask first . sh linger
+queue first sh linger
 
 mkdir blog shop
 ln -s shop link
 echo blog > blog/title
 echo shop > shop/title
-for project in blog shop link; do ask $project $project sh -c 'cat title; echo built >> count'; done
+for project in blog shop link; do
+  cd $project
+  queue ../$project sh -c 'cat title; echo built >> count'
+  cd ..
+done
 
-ask joined . printf '[%s]' 'a b'
-ask apart . printf '[%s]' a b
-ask byte_376 . printf %s "$(printf '\376')"
-ask byte_377 . printf %s "$(printf '\377')"
+queue joined printf '[%s]' 'a b'
+queue apart printf '[%s]' a b
+queue byte_376 printf %s "$(printf '\376')"
+queue byte_377 printf %s "$(printf '\377')"
 
 let_go
-for caller in $callers; do wait "$caller"; done
+expect_callers_succeed
 
 # Two projects get a build each, and two paths to one project share one.
 expect_file blog.out blog

@@ -16,8 +16,6 @@ start_case() {
   hold
 }
 
-expect_builds() { expect_file journal "$(for _ in $(seq "$1"); do printf 'begin\nend\n'; done)"; }
-
 # A build outlives both its launcher and its runner.
 start_case
 "$PROGRAM" run sh build &
@@ -30,7 +28,7 @@ sleep 0.5
 expect_file journal begin
 let_go
 wait $second
-expect_builds 2
+expect_builds journal 2
 
 # A suspended waiter holds nobody up, and finds its result when it's resumed.
 start_case
@@ -42,7 +40,7 @@ await has_child $suspended
 kill -STOP $suspended
 let_go
 code=0
-timeout 30 "$PROGRAM" run sh build || code=$?
+run sh build || code=$?
 before=$(cat journal)
 kill -CONT $suspended
 [ $code = 0 ] || fail "a suspended waiter held up a request"
@@ -89,7 +87,7 @@ await grep -q end journal
 
 # A helper runs on, and holds up neither the next request nor a reader of the caller's output.
 timeout 30 sh -c '"$PROGRAM" run sh -c "sleep 60 & echo \$! > helper" 2>&1 | cat'
-expect_exit 0 timeout 30 "$PROGRAM" run true
+expect_exit 0 run true
 kill "$(cat helper)" || fail "the helper should have been left alone"
 
 remove_state

@@ -23,7 +23,7 @@ hold
 
 # A helper of an earlier build, and one of another folder's.
 expect_exit 0 "$PROGRAM" run sh -c 'sh survive earlier &'
-"$PROGRAM" run sh build 2> first.err &
+start first sh build
 first=$!
 await test -e worker.began
 expect_exit 0 "$PROGRAM" --dir other run sh -c 'sh survive other &'
@@ -34,9 +34,8 @@ await test -e stranger.began
 
 # While the build's own process lives, neither it nor its worker is touched.
 kill -9 $first "$(cat runner)"
-"$PROGRAM" run true 2> second.err &
+queue second true
 second=$!
-await test -s second.err
 sleep 0.3
 touch finish
 wait $second
@@ -57,7 +56,7 @@ END
 
 hold
 rm runner
-"$PROGRAM" run sh -c 'echo $$ > leader; sh watcher $$ & echo $PPID > runner; sh survive leader' 2> err &
+start first sh -c 'echo $$ > leader; sh watcher $$ & echo $PPID > runner; sh survive leader'
 first=$!
 await test -s runner
 

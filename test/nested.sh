@@ -17,7 +17,6 @@ END
 
 state=$(state_folder)
 ln -s . link
-failures=0
 for way in \
   'sh call' \
   '(sleep 0.1; sh call) &' \
@@ -31,12 +30,11 @@ do
   expect_exit 0 "$PROGRAM" run sh -c "($way) | cat"
   number=$(sed -n 's/^onebuild: build \(.*\) succeeded$/\1/p' err)
   if [ "$(cat out)" != "$(printf 'onebuild: called from inside build %s\ngot 125' "$number")" ]; then
-    echo "a call wasn't refused: $way"
-    failures=$((failures + 1))
+    report "a call wasn't refused: $way"
   fi
 done
 
-[ $failures = 0 ]
+expect_none_reported
 
 # A build that has lost its runner is still the running build.
 expect_exit 0 "$PROGRAM" run sh -c '[ -e said ] || { kill -9 $PPID; sleep 0.2; sh call > said; }'

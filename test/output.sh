@@ -45,23 +45,17 @@ END
 
 sh chatter 2>&1 | cat > wanted
 hold
-"$PROGRAM" run sh linger 2> first.err &
-await test -s first.err
-callers=
-for name in a b; do
-  "$PROGRAM" run sh chatter > $name.out 2> $name.err &
-  callers="$callers $!"
-  await test -s $name.err
-done
+queue first sh linger
+for name in a b; do queue $name sh chatter; done
 let_go
-for caller in $callers; do wait "$caller"; done
+expect_callers_succeed
 for seen in a.out b.out "$(log_in a.err)"; do cmp wanted "$seen"; done
 
 # A build's last words arrive though a helper keeps its output open, or never stops printing.
 hold
 for helper in 'sh linger' 'timeout 0.2 yes ""'; do
   for _ in $(seq 5); do
-    expect_exit 0 timeout 20 "$PROGRAM" run sh -c "$helper & seq -s ' ' 50000 > /dev/stderr"
+    expect_exit 0 run sh -c "$helper & seq -s ' ' 50000 > /dev/stderr"
     [ "$(tr -d '\n' < out | cksum)" = "$(seq -s ' ' 50000 | tr -d '\n' | cksum)" ] \
       || fail "output was lost beside the helper $helper"
   done
@@ -72,7 +66,7 @@ let_go
 hold
 expect_exit 0 "$PROGRAM" run sh -c '(sh linger; seq 100000 > /dev/stdout; echo last) & echo first'
 log=$(log_in err)
-expect_exit 0 timeout 20 "$PROGRAM" run true
+expect_exit 0 run true
 let_go
 await grep -q last "$log"
 (echo first; seq 100000; echo last) | cmp - "$log"
@@ -87,8 +81,7 @@ fi'
 
 # So does a helper of that build, until the next request.
 hold
-"$PROGRAM" run sh -c '(sh linger; sleep 0.3; echo late; touch lived) & echo $PPID > runner; sh linger' \
-  2> err &
+start lost sh -c '(sh linger; sleep 0.3; echo late; touch lived) & echo $PPID > runner; sh linger'
 await test -s runner
 kill -9 $! "$(cat runner)"
 let_go
@@ -116,7 +109,7 @@ hold
 "$PROGRAM" run sh -c 'seq 500000; touch printed' 2> err | { sh linger; cksum > sum; } &
 slow=$!
 await test -e printed
-expect_exit 0 timeout 20 "$PROGRAM" run true
+expect_exit 0 run true
 let_go
 wait $slow
 expect_file sum "$(seq 500000 | cksum)"

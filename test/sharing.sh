@@ -4,13 +4,13 @@ set -eu
 . "$(dirname "$0")/helpers.sh"
 
 for modes in 777:666 2770:660 755:600; do
-  dir=locks-${modes%:*}
-  mkdir -m "${modes%:*}" "$dir"
+  locks=locks-${modes%:*}
+  mkdir -m "${modes%:*}" "$locks"
   for page in a b; do
-    (umask 077; expect_exit 0 "$PROGRAM" --dir "$dir" run --changed $page.md sh -c umask)
+    (umask 077; expect_exit 0 run --changed $page.md sh -c umask)
     expect_file out 0077
   done
-  (cd "$dir"; stat -c %a build.lock next.lock owed.names build-2.log) | sort -u > out
+  (cd "$locks"; stat -c %a build.lock next.lock owed.names build-2.log) | sort -u > out
   expect_file out "${modes#*:}"
 done
 
@@ -23,7 +23,8 @@ for _ in $(seq 3000); do [ -s queued ] && break; sleep 0.02; done
 (cd locks; stat -c '%a %n' $(ls -A)) > listed
 END
 
-run() { (umask $mask; exec "$PROGRAM" --dir locks run --changed a.md sh build.sh); }
+locks=locks
+build() { (umask $mask; run --changed a.md sh build.sh); }
 
 # Whatever the folder and the umask, a file has what the umask allows and what the folder's writers
 # need, and no more. That goes for a folder that's opened up after its first use, too.
@@ -32,11 +33,11 @@ for folder in 700 755 770 775 2770 2775 707 777 2777; do
     for at_first in $folder 700; do
       rm -rf locks begun queued listed
       mkdir -m $at_first locks
-      expect_exit 0 run
+      expect_exit 0 build
       chmod $folder locks
-      run > first 2> err &
+      build > first 2> err &
       await test -e begun
-      run > second 2> queued
+      build > second 2> queued
       wait $!
       for caller in out first second; do expect_file $caller $mask; done
 

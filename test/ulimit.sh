@@ -3,6 +3,7 @@
 set -eu
 . "$(dirname "$0")/helpers.sh"
 
+locks=locks
 cat > inner.sh <<'END'
 eval "$INNER"
 ulimit $OPTION > limit
@@ -14,11 +15,11 @@ expect_helper_gone() (
   eval "$2"
   rm -f ids
   hold
-  OPTION=$1 INNER=$3 "$PROGRAM" --dir locks run sh -c \
-    '"$PROGRAM" --dir other run sh inner.sh; echo $PPID $$ > ids; sleep 30' 2> said &
+  export OPTION="$1" INNER="$3"
+  start lost sh -c '"$PROGRAM" --dir other run sh inner.sh; echo $PPID $$ > ids; sleep 30'
   await test -s ids
   kill -9 $! $(cat ids)
-  expect_exit 0 "$PROGRAM" --dir locks run sh -c 'echo new > site'
+  expect_exit 0 run sh -c 'echo new > site'
   let_go
   sleep 0.5
   expect_file limit 4000000

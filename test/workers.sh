@@ -24,26 +24,17 @@ cat > hopper <<'END'
 if [ -e hold -a "$1" -gt 0 ]; then sh hopper $(($1 - 1)) & fi
 END
 
-failures=0
-
-report() {
-  echo "$*"
-  failures=$((failures + 1))
-}
-
 # Starts a build that runs the worker in the given way, and queues one that says whether it's gone.
 start_builds() {
   rm -f working
   touch stay
   hold
-  "$PROGRAM" run sh -c "echo \$\$ > leader; echo \$PPID > runner; $1 &
-    while [ -e stay -a -e hold ]; do sleep 0.02; done" 2> first.err &
+  start first sh -c "echo \$\$ > leader; echo \$PPID > runner; $1 &
+    while [ -e stay -a -e hold ]; do sleep 0.02; done"
   first=$!
   await test -e working
-  rm -f second.err
-  "$PROGRAM" run flock -n busy true 2> second.err &
+  queue second flock -n busy true
   second=$!
-  await test -s second.err
 }
 
 end_worker() {
@@ -96,7 +87,7 @@ do
   end_worker
 done
 
-[ $failures = 0 ]
+expect_none_reported
 
 # A build that stops a server of its own sees it go.
 expect_exit 0 "$PROGRAM" run timeout 30 sh -c \
