@@ -83,7 +83,7 @@ expect_file first.out slow.md
 for caller in slow x; do expect_file $caller.out "$(lines slow.md x.md z.md)"; done
 
 ONEBUILD_CHANGED=build.sh expect_told everything
-"$PROGRAM" --dir locks status 2> err | tail -n 3 | sed 's/.*: //' > out
+status | tail -n 3 | sed 's/.*: //' > out
 expect_file out "$(lines 'sh build.sh (1 changed)' 'sh build.sh (3 changed)' 'sh build.sh')"
 ONEBUILD_CHANGED=build.sh expect_told d.md --changed d.md
 

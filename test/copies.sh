@@ -57,6 +57,20 @@ let_go
 sleep 0.5
 expect_file site new
 
+# A copy of hard links numbers its builds from 1, and a renamed folder of locks keeps its own.
+start_case
+expect_exit 0 run true
+cp -al .locks linked
+(locks=linked; expect_exit 1 run false; expect_status 'build 1 failed with exit code 1: false')
+tar cf backup.tar .locks
+mv .locks renamed
+(locks=renamed; expect_status 'build 1 succeeded: true')
+
+# One that's removed and then restored from a backup is a copy, even if it gets its old inode.
+rm -r renamed
+tar xf backup.tar
+if has_creation_times; then expect_status 'no builds yet'; fi
+
 # However and whenever it's copied, a burst in the copy is served at once, one build at a time, and
 # the original goes on as if there were no copy.
 echo 'echo begin >> journal; sleep 0.05; echo end >> journal' > ../note

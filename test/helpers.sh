@@ -49,6 +49,9 @@ expect_callers_succeed() {
   callers=
 }
 
+# The lines that status prints, without their times.
+status() { "$PROGRAM" ${locks:+"--dir=$locks"} status 2> /dev/null | sed 's/  [^ ]*  / /'; }
+
 lines() { printf '%s\n' "$@"; }
 
 fail() {
@@ -77,6 +80,8 @@ expect_exit() {
 expect_file() {
   [ "$(cat "$1")" = "$2" ] || fail "expected '$2' in $1, but got '$(cat "$1")'"
 }
+
+expect_status() { [ "$(status)" = "$(lines "$@")" ] || fail "expected '$*', but got '$(status)'"; }
 
 # Checks a journal in which each build writes begin and then end. Takes the file and their number.
 expect_builds() { expect_file "$1" "$(for _ in $(seq "$2"); do lines begin end; done)"; }
