@@ -24,8 +24,8 @@ shared port Site = Project {
   is_held,
   tell,
   lists,
-  add_runner,
-  runners,
+  add_child,
+  pids_of,
 }
 
 type Project {
@@ -34,8 +34,11 @@ type Project {
   overlapped: Bool = false,
   held: Bool = false,
   told: List<Told> = [],
-  runner_pids: List<Int> = [],
+  children: List<(Role, Int)> = [],
 }
+
+// What onebuild has started a copy of itself to be. One that starts at the gate becomes a build.
+type Role = runner | build | relay
 
 // What a build of `publish` found in its list when it began.
 data Told { is_docs: Bool, names: Text }
@@ -63,19 +66,36 @@ fn Project.is_held(self) -> Bool { @held }
 fn Project.tell(edit self, take told: Told) { @told.push(told) }
 fn Project.lists(self) -> List<Told> { @told }
 
-fn Project.add_runner(edit self, pid: Int) { @runner_pids.push(pid) }
-fn Project.runners(self) -> List<Int> { @runner_pids }
+fn Project.add_child(edit self, role: Role, pid: Int) { @children.push((role, pid)) }
+
+// All that have had this role, in the order that they started.
+fn Project.pids_of(self, role: Role) -> List<Int> {
+  @children.filter(child => child.0 == role).map(child => child.1)
+}
 
 with Site = Project {}
+
+fn child_main() -> u8 {
+  role: Role = if Env.args()[0] == "gate" {
+    :build
+  } else if Env.args()[0] == "relay" {
+    :relay
+  } else {
+    :runner
+  }
+
+  Site.add_child(role, Process.pid())
+  match role {
+    :runner => main()
+    :build => build_main()
+    :relay => relay_main()
+  }
+}
 
 // A simulated process can't turn into another program, so this plays the command after the gate.
 // It exits with the version that it built, which tells a test whose result a caller got. The
 // command `instant` takes no time, and `nothing` doesn't touch the site.
-fn child_main() -> u8 {
-  if Env.args()[0] == "relay" { return relay_main() }
-  if Env.args().any(word => word == "runner") { Site.add_runner(Process.pid()) }
-  if Env.args()[0] != "gate" { return main() }
-
+fn build_main() -> u8 {
   // Linux ends a child's input when its parent is killed. The simulation leaves it open, so a time
   // limit stands in for that. test/gate.sh has the real thing.
   is_released = tasks.limit_waits(20s, () => build.is_released() catch _ { false })
@@ -161,6 +181,29 @@ fn state_file(name: Str) -> Text {
 
 fn result_of(caller: HostProcess) -> Int? { caller.wait_for_exit(1m) }
 
+// The first runner, build or relay to have started is number 1.
+fn pid_of(role: Role, number: Int) -> Int { Site.pids_of(role)[number - 1] }
+
+fn living(role: Role) -> List<Int> {
+  main_host().run_function(() => Site.pids_of(role).filter(pid => Process.is_alive(pid)))
+}
+
+fn signal(pid: Int, kind: unix.SignalKind) {
+  expect main_host().run_function(() => Process.is_alive(pid))
+  scenarios.process_with_pid(pid).signal(kind)
+}
+
+fn kill_runners() {
+  for pid in living(:runner) { signal(pid, :kill) }
+}
+
+// The lines that status prints, without their times.
+fn status_lines() -> List<Text> {
+  run_command("status").stdout
+    .lines()
+    .map(line => line.words().filter(word => not word.ends_with("Z")).join(" "))
+}
+
 test "each request that comes alone gets a build of its own" with scenarios {
   with_machine(() => {
     expect result_of(save()) == 1
@@ -236,9 +279,9 @@ test "forty commands at once are each built once, and each caller sees its own" 
   with_machine(() => {
     // The first build is held up until they're all in the queue.
     _ = save()
-    process_of(first_build).signal(:stop)
+    signal(pid_of(:build, 1), :stop)
     callers = List.filled_by(40, at => save("run instant {at}"))
-    process_of(first_build).signal(:cont)
+    signal(pid_of(:build, 1), :cont)
     for caller in callers {
       expect result_of(caller) == 41
       expect caller.stdout() == "building version 41\ndone\n"
@@ -280,10 +323,10 @@ test "a suspended caller's run is kept until it's gone, and no others are" with 
 test "a runner that's slow to look doesn't build a second time" with scenarios {
   with_machine(() => {
     for _ in 0..3 { save().signal(:kill) }
-    process_of(third_runner).signal(:stop)
+    signal(pid_of(:runner, 3), :stop)
     wait(2 * build_time)
     for at in 0..17 { _ = result_of(save("run instant {at}")) }
-    process_of(third_runner).signal(:cont)
+    signal(pid_of(:runner, 3), :cont)
     wait(build_time)
     expect Site.builds().size == 19
   })
@@ -338,26 +381,10 @@ test "a killed launcher's build goes on, and a killed waiter's save is still bui
   })
 }
 
-// The simulation numbers processes in the order that they start. The first launcher is 0.
-const first_runner = 1
-const first_build = 2
-const first_relay = 3
-const second_runner = 5
-const third_runner = 7
-
-fn process_of(number: Int) -> HostProcess {
-  scenarios.process_with_pid(unix.first_child_pid + number)
-}
-
-fn kill_process(number: Int) {
-  expect main_host().run_function(() => ProcessControl.signal(unix.first_child_pid + number, :kill))
-    is :done
-}
-
 test "a build that outlives its runner is waited for, and its caller gets another" with scenarios {
   with_machine(() => {
     first = save()
-    kill_process(first_runner)
+    signal(pid_of(:runner, 1), :kill)
     second = save()
     expect result_of(first) == 2 and result_of(second) == 2
     expect first.stderr().contains("the result of build 1 was lost")
@@ -369,7 +396,7 @@ test "a caller is shown all of a lost build's output before the next one's" with
   with_machine(() => {
     caller = save()
     caller.signal(:stop)
-    kill_process(first_runner)
+    signal(pid_of(:runner, 1), :kill)
     expect result_of(save()) == 2
     caller.signal(:cont)
     expect result_of(caller) == 2
@@ -380,7 +407,7 @@ test "a caller is shown all of a lost build's output before the next one's" with
 test "a relay that's killed is replaced" with scenarios {
   with_machine(() => {
     caller = save()
-    kill_process(first_relay)
+    signal(pid_of(:relay, 1), :kill)
     expect result_of(caller) == 1
     expect caller.stderr().contains("output may be missing")
     expect caller.stdout() == "building version 1\ndone\n"
@@ -390,7 +417,7 @@ test "a relay that's killed is replaced" with scenarios {
 test "a runner that's killed in the queue is replaced" with scenarios {
   with_machine(() => {
     callers = [save(), save(), save()]
-    kill_process(second_runner)
+    signal(pid_of(:runner, 2), :kill)
     expect callers.map(caller => result_of(caller)) == [1, 3, 3]
     expect Site.builds() == [1, 3]
   })
@@ -399,7 +426,7 @@ test "a runner that's killed in the queue is replaced" with scenarios {
 test "a killed waiter's save is built even if the runner ahead of it dies" with scenarios {
   with_machine(() => {
     for _ in 0..3 { save().signal(:kill) }
-    kill_process(second_runner)
+    signal(pid_of(:runner, 2), :kill)
     wait(5s)
     expect Site.builds() == [1, 3]
   })
@@ -409,7 +436,7 @@ test "a process from another boot, or with a reused ID, isn't waited for" with s
   with_machine(() => {
     first = save()
     first.signal(:kill)
-    kill_process(first_runner)
+    signal(pid_of(:runner, 1), :kill)
     main_host().run_function(() => {
       files = locks.Locks.open(state_folder())
       var forged = record.Record.new()
@@ -428,7 +455,7 @@ test "a process from another boot, or with a reused ID, isn't waited for" with s
     // The first build now stands for an unrelated process.
     _ = save()
     expect Site.builds() == [1, 2]
-    kill_process(first_build)
+    signal(pid_of(:build, 1), :kill)
   })
 }
 
@@ -492,7 +519,7 @@ test "a queued runner builds nothing under a lock that was removed" with scenari
     // With the first runner dead, the second has the build lock already, and waits for the build.
     if each(false, true) {
       first.signal(:kill)
-      kill_process(first_runner)
+      signal(pid_of(:runner, 1), :kill)
       wait(50ms)
     }
 
@@ -620,7 +647,7 @@ test "a launcher whose locks were removed doesn't replace its runner" with scena
   with_machine(() => {
     callers = [save(), save()]
     remove_file(state_file("build.lock"))
-    kill_process(second_runner)
+    signal(pid_of(:runner, 2), :kill)
     expect callers.map(caller => result_of(caller)) == [1, 125]
     expect Site.builds() == [1]
   })
@@ -702,7 +729,7 @@ test "a request that's due sooner builds for one in its delay, which waits no mo
     expect result_of(save(each("run make", "run --delay 200 make"))) == 2
     expect patient.wait_for_exit(100ms) == 2
     expect patient.stdout() == "building version 2\ndone\n"
-    expect not main_host().run_function(() => Site.runners().any(pid => Process.is_alive(pid)))
+    expect living(:runner) == []
     wait(1m)
     expect Site.builds() == [2]
   })
@@ -932,8 +959,8 @@ type Outcome = success | failure | killed | lost
 type Step = ask(is_docs: Bool, pages: Pages, is_killed: Bool, is_patient: Bool) | end(Outcome)
 type Steps = List<Step> where it.size <= 12
 
-// One command's debts, in the ticket's words. The running build covers the first `covered`
-// requests.
+// The requests for one command that no successful build has covered yet. The running build covers
+// the first `covered` of them.
 type Debts { has_succeeded: Bool, requests: List<Pages> = [], covered: Size = 0 }
 
 fn Debts.expected(self) -> Text {
@@ -941,21 +968,16 @@ fn Debts.expected(self) -> Text {
   Page.all.filter(page => @requests.any(pages => pages.has(page))).map(page => "{page}").join(" ")
 }
 
-// Those that have exited already are passed over.
-fn kill_runners() {
-  for pid in Site.runners() {
-    _ = main_host().run_function(() => ProcessControl.signal(pid, :kill))
-  }
-}
-
 // Returns false if no build is running.
 fn end_build(outcome: Outcome) -> Bool {
-  line = status_lines().filter(line => line.contains("is running")).first() else return false
-  pid = line.words().get(6)?.trim_suffix(":").to_int() else panic("status names the process")
+  running = status_lines().filter(line => line.contains("is running"))
+  expect running.size == living(:build).size
+  pid = living(:build).first() else return false
+  expect running[0].contains("as process {pid}:")
   match outcome {
     :success => {}
     :failure => write_file("broken", "")
-    :killed => kill_process(pid - unix.first_child_pid)
+    :killed => signal(pid, :kill)
     :lost => kill_runners()
   }
 
@@ -1138,13 +1160,6 @@ test "a damaged ledger or record makes a full build of each command, until that 
   })
 }
 
-// The lines that status prints, without their times.
-fn status_lines() -> List<Text> {
-  run_command("status").stdout
-    .lines()
-    .map(line => line.words().filter(word => not word.ends_with("Z")).join(" "))
-}
-
 test "status creates nothing" with scenarios {
   with_machine(() => {
     _ = clean_project()
@@ -1180,10 +1195,8 @@ test "status lists the recent builds and the follow-up" with scenarios {
   with_machine(() => {
     _ = save()
     second = save("run make docs")
-    expect status_lines() == [
-      "build 1 is running as process {unix.first_child_pid + first_build}: make",
-      "a follow-up is waiting",
-    ]
+    expect status_lines()
+      == ["build 1 is running as process {pid_of(:build, 1)}: make", "a follow-up is waiting"]
 
     _ = result_of(second)
     expect status_lines()
@@ -1226,7 +1239,7 @@ test "status counts the names of each build that had a list" with scenarios {
 test "status tells a build that has outlived its runner from one that's gone" with scenarios {
   with_machine(() => {
     save().signal(:kill)
-    kill_process(first_runner)
+    signal(pid_of(:runner, 1), :kill)
     expect status_lines()[0].contains("is running")
     wait(build_time)
     expect status_lines() == ["build 1 lost its result: make"]
