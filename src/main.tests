@@ -1,4 +1,5 @@
-// These tests run real launchers and runners on a simulated machine. Only the command is pretend.
+// The simulated machine that the scenes in scenes/ play on. It runs real launchers and runners, and
+// only the command is pretend.
 import exec
 import file_details
 import io
@@ -6,74 +7,26 @@ import sim
 import tasks
 import unix
 import server/scenarios {
-  HostProcess, current_failure, main_host, read_file, remove_file, run_command, start_command, wait,
-  write_file,
+  current_failure, main_host, read_file, remove_file, run_command, start_command, wait, write_file,
 }
-import ./locks
-
-const build_time = 1s
-
-// The user's sources, and what the builds have done with them.
-shared port Site = Project {
-  save,
-  begin,
-  end,
-  builds,
-  has_overlapped,
-  hold,
-  is_held,
-  tell,
-  lists,
-  add_child,
-  pids_of,
+import ./locks { Locks }
+import ./record { Record }
+import ./scenes/helpers {
+  change, clean_project, kill_runners, living, pid_of, result_of, save, signal, state_file,
+  state_folder, status_lines, told_to, with_site,
 }
+import ./scenes/site { Project, Role, Site, build_time }
 
-type Project {
-  version: u8 = 0,
-  built: List<u8> = [],
-  overlapped: Bool = false,
-  held: Bool = false,
-  told: List<Told> = [],
-  children: List<(Role, Int)> = [],
+with Site = Project.new()
+
+pub fn with_machine(scene: fn()) {
+  files: [(Str, [u8])] = [("/proc/sys/kernel/random/boot_id", "first boot")]
+  scenarios.run(main, autostart: false, files: files, other_programs: _ => child_main(), () => {
+    scene()
+    wait(2 * build_time)
+    expect not Site.has_overlapped()
+  })
 }
-
-// What onebuild has started a copy of itself to be. One that starts at the gate becomes a build.
-type Role = runner | build | relay
-
-// What a build of `publish` found in its list when it began.
-data Told { is_docs: Bool, names: Text }
-
-fn Project.save(edit self) { @version += 1 }
-
-// Returns how many builds have begun, and the version that this one builds.
-fn Project.begin(edit self) -> (Int, u8) {
-  @built.push(@version)
-  (@built.size, @version)
-}
-
-fn Project.end(edit self, count_at_start: Int) {
-  if @built.size != count_at_start { @overlapped = true }
-}
-
-// The version that each build began with.
-fn Project.builds(self) -> List<u8> { @built }
-fn Project.has_overlapped(self) -> Bool { @overlapped }
-
-// No build ends while they're held.
-fn Project.hold(edit self, held: Bool) { @held = held }
-fn Project.is_held(self) -> Bool { @held }
-
-fn Project.tell(edit self, take told: Told) { @told.push(told) }
-fn Project.lists(self) -> List<Told> { @told }
-
-fn Project.add_child(edit self, role: Role, pid: Int) { @children.push((role, pid)) }
-
-// All that have had this role, in the order that they started.
-fn Project.pids_of(self, role: Role) -> List<Int> {
-  @children.filter(child => child.0 == role).map(child => child.1)
-}
-
-with Site = Project {}
 
 fn child_main() -> u8 {
   role: Role = if Env.args()[0] == "gate" {
@@ -87,49 +40,9 @@ fn child_main() -> u8 {
   Site.add_child(role, Process.pid())
   match role {
     :runner => main()
-    :build => build_main()
+    :build => site.build_main()
     :relay => relay_main()
   }
-}
-
-// A simulated process can't turn into another program, so this plays the command after the gate.
-// It exits with the version that it built, which tells a test whose result a caller got. The
-// command `instant` takes no time, and `nothing` doesn't touch the site.
-fn build_main() -> u8 {
-  // Linux ends a child's input when its parent is killed. The simulation leaves it open, so a time
-  // limit stands in for that. test/gate.sh has the real thing.
-  is_released = tasks.limit_waits(20s, () => build.is_released() catch _ { false })
-  if not is_released { return build.own_failure }
-  if Env.args().any(word => word == "publish") { return publish() }
-  if Env.args().any(word => word == "nothing") { return 0 }
-  (count, version) = Site.begin()
-  print("building version {version}\n")
-  if not Env.args().any(word => word == "instant") { _ = tasks.sleep(build_time) }
-  while Site.is_held() { _ = tasks.sleep(100ms) }
-  print("done\n")
-  Site.end(count)
-  version
-}
-
-// The command `publish` prints the names in its list as that stands at the end, or else
-// "everything". It succeeds unless there's a file called broken.
-fn publish() -> u8 {
-  (count, _) = Site.begin()
-  {
-    Site.tell(Told { is_docs: Env.args().any(word => word == "docs"), names: told() })
-    _ = tasks.sleep(build_time)
-    while Site.is_held() { _ = tasks.sleep(100ms) }
-    Site.end(count)
-    print(told())
-    if io.exists("broken") { u8(1) } else { 0 }
-  } catch _ {
-    1
-  }
-}
-
-fn told() -> Text {
-  list = Env.get("ONEBUILD_CHANGED") else return "everything"
-  io.read_text("{list}").lines().join(" ")
 }
 
 // A simulated process can read its input only through Stdin, so this stands in for relay.read_pipe.
@@ -148,60 +61,6 @@ fn relay_main() -> u8 {
   }
 
   0
-}
-
-// Like most commands, the build carries on if its output is lost.
-fn print(text: Str) {
-  io.write_stdout(text) catch _ {}
-}
-
-fn with_machine(scene: fn()) {
-  files: [(Str, [u8])] = [("/proc/sys/kernel/random/boot_id", "first boot")]
-  scenarios.run(main, autostart: false, files: files, other_programs: _ => child_main(), () => {
-    scene()
-    wait(2 * build_time)
-    expect not Site.has_overlapped()
-  })
-}
-
-// Saves a file and asks for a build, as an editor would.
-fn save(arguments: Str = "run make") -> HostProcess {
-  Site.save()
-  caller = start_command(arguments)
-  wait(50ms)
-  caller
-}
-
-// Only for code that runs on the simulated machine.
-fn state_folder() -> Path { Place.choose(none).folder }
-
-fn state_file(name: Str) -> Text {
-  main_host().run_function(() => exec.path_argument("{state_folder()}/{name}"))
-}
-
-fn result_of(caller: HostProcess) -> Int? { caller.wait_for_exit(1m) }
-
-// The first runner, build or relay to have started is number 1.
-fn pid_of(role: Role, number: Int) -> Int { Site.pids_of(role)[number - 1] }
-
-fn living(role: Role) -> List<Int> {
-  main_host().run_function(() => Site.pids_of(role).filter(pid => Process.is_alive(pid)))
-}
-
-fn signal(pid: Int, kind: unix.SignalKind) {
-  expect main_host().run_function(() => Process.is_alive(pid))
-  scenarios.process_with_pid(pid).signal(kind)
-}
-
-fn kill_runners() {
-  for pid in living(:runner) { signal(pid, :kill) }
-}
-
-// The lines that status prints, without their times.
-fn status_lines() -> List<Text> {
-  run_command("status").stdout
-    .lines()
-    .map(line => line.words().filter(word => not word.ends_with("Z")).join(" "))
 }
 
 test "each request that comes alone gets a build of its own" with scenarios {
@@ -336,8 +195,8 @@ test "a runner that's slow to look doesn't build a second time" with scenarios {
 fn build_and_reboot() {
   expect result_of(save()) == 1
   main_host().run_function(() => {
-    files = locks.Locks.open(state_folder())
-    var run = copy files.look().record.runs[0], forged = record.Record.new()
+    files = Locks.open(state_folder())
+    var run = copy files.look().record.runs[0], forged = Record.new()
     run.began.nanos = Int.max_value()
     forged.begin(run)
     files.save(forged)
@@ -438,14 +297,14 @@ test "a process from another boot, or with a reused ID, isn't waited for" with s
     first.signal(:kill)
     signal(pid_of(:runner, 1), :kill)
     main_host().run_function(() => {
-      files = locks.Locks.open(state_folder())
-      var forged = record.Record.new()
+      files = Locks.open(state_folder())
+      var forged = Record.new()
       var run = copy (files.look().record.unfinished() else panic("a build is going"))
       :running(process) = run.state else panic("it's unfinished")
       if each(true, false) {
         run.began.boot ^= 1
       } else {
-        run.state = :running(record.BuildProcess { ..process, start_time: process.start_time + 1 })
+        run.state = :running(BuildProcess { ..process, start_time: process.start_time + 1 })
       }
 
       forged.begin(run)
@@ -473,7 +332,7 @@ test "a write that stalls halfway doesn't make an answered request build again" 
     caller.signal(:stop)
     wait(2 * build_time)
     main_host().run_function(() => {
-      writer = locks.Locks.open(state_folder())
+      writer = Locks.open(state_folder())
       expect writer.try_take_build()
       whole = writer.load() else panic("the record is whole")
       io.open_to_write("{state_folder()}/build.lock").write_at(9, "???")
@@ -485,15 +344,6 @@ test "a write that stalls halfway doesn't make an answered request build again" 
     expect result_of(caller) == 1
     wait(build_time)
     expect Site.builds() == [1]
-  })
-}
-
-// Empties the working folder, and returns the names that were in it.
-fn clean_project() -> List<Text> {
-  main_host().run_function(() => {
-    names = io.list_names(".")
-    for name in names { io.remove_tree("./{name}") }
-    names
   })
 }
 
@@ -525,7 +375,7 @@ test "a queued runner builds nothing under a lock that was removed" with scenari
 
     remove_file(state_file(each("build.lock", "next.lock")))
     if each(false, true) {
-      main_host().run_function(() => { _ = locks.Locks.open(state_folder()) })
+      main_host().run_function(() => { _ = Locks.open(state_folder()) })
     }
 
     expect result_of(second) == 125
@@ -877,26 +727,6 @@ test "whatever fails, no build begins during a delay, and no result is stale" wi
     })
 
     expect result_of(save()) == 3
-  })
-}
-
-// Asks for a build, and names each of these words as changed.
-fn change(names: Str, command: Str = "publish", delay: Delay = 0) -> HostProcess {
-  option = if delay > 0 { "--delay {delay} " } else { "" }
-  save("run {option}{names.words().map(name => "--changed {name} ").join("")}{command}")
-}
-
-// What the build that covered this caller was told.
-fn told_to(caller: HostProcess) -> Text {
-  expect result_of(caller) is 0 | 1
-  caller.stdout()
-}
-
-// The first build of a command is always full, so these scenes begin after it.
-fn with_site(scene: fn()) {
-  with_machine(() => {
-    expect told_to(change("first")) == "everything"
-    scene()
   })
 }
 
