@@ -1,22 +1,12 @@
 import file_details
-import system { FakeDisk }
+import system
+import ./identity { Numbers }
 
-with Fs, Disk, FileInfo, FileControl = FakeDisk.new()
-
-// All that a file system says of which folder this is. A new folder can get a removed one's inode.
-data Numbers { device: Int, inode: Int, created: Int? = none }
+with Fs, Disk, FileInfo, FileControl = identity.disk_with_mounts()
 
 // The job of a command whose working folder has these numbers.
 fn job_in(folder: Numbers, command: Words) -> Job {
-  here = file_details.metadata(".", true) else panic("there's a working folder")
-  Fs.write_file("/proc/self/mountinfo", "2 1 8:1 / / rw - ext4 /dev/sda1 rw")
-  FileInfo.stat_of.answer_next(:ok(unix.Metadata {
-    ..here,
-    device: folder.device,
-    inode: folder.inode,
-  }))
-
-  FileInfo.id_of.answer_next(:ok(unix.FileIdentity { mount: 2, created: folder.created }))
+  identity.pretend_to_be_in(folder)
   job_of(command)
 }
 

@@ -1,58 +1,43 @@
 import exec
-import system { Disks, FakeDisk }
+import system { Disks }
 import unix { FakeProcess }
+import ./identity { Numbers, disk_mount, overlay_mount }
 
-with Fs, Disk, Disks, FileInfo, FileControl = disk_with_mounts()
+with Fs, Disk, Disks, FileInfo, FileControl = identity.disk_with_mounts()
 with Process, ProcessControl = FakeProcess.new()
 
-const disk_mount = 2
-const overlay_mount = 21
-
-fn disk_with_mounts() -> FakeDisk {
-  var disk = FakeDisk.new()
-  disk.write_file(
-    "/proc/self/mountinfo",
-    """
-      {overlay_mount} 1 0:40 / / rw - overlay overlay rw,lowerdir=/image
-      {disk_mount} 21 8:1 / /overlay rw - ext4 /dev/sda1 rw
-      """,
-  )
-
-  disk
-}
-
 // The default folder of a working folder that has these numbers.
-fn folder_for(device: Int, inode: Int, created: Int?, mount: Int = disk_mount) -> Text {
-  here = file_details.metadata(".", true) else panic("there's a working folder")
-  FileInfo.stat_of.answer_next(:ok(unix.Metadata { ..here, device, inode }))
-  FileInfo.id_of.answer_next(:ok(unix.FileIdentity { mount, created }))
+fn folder_for(folder: Numbers, mount: Int = disk_mount) -> Text {
+  identity.pretend_to_be_in(folder, mount)
   exec.path_argument(Place.choose(none).folder)
 }
 
+const blog = Numbers { device: 1, inode: 23, created: 4 }
+
 test "each working folder has its own, even with the number of one that was removed" {
-  folders: List<(Int, Int, Int?)> = [
-    (1, 23, 4),
-    (1, 23, 5),
-    (1, 24, 4),
-    (2, 23, 4),
-    (12, 3, 4),
-    (1, 2, 34),
-    (1, 234, none),
+  folders = [
+    blog,
+    Numbers { ..blog, created: 5 },
+    Numbers { ..blog, inode: 24 },
+    Numbers { ..blog, device: 2 },
+    Numbers { device: 12, inode: 3, created: 4 },
+    Numbers { device: 1, inode: 2, created: 34 },
+    Numbers { device: 1, inode: 234 },
   ]
 
   (first, second) = (each(folders), each(folders))
-  expect (folder_for(first.0, first.1, first.2) == folder_for(second.0, second.1, second.2))
-    == (first == second)
+  expect (folder_for(first) == folder_for(second)) == (first == second)
 }
 
 test "a folder keeps its locks when an overlay copies it" {
-  expect folder_for(1, 23, 4, overlay_mount) == folder_for(1, 23, 5, overlay_mount)
+  expect folder_for(blog, overlay_mount)
+    == folder_for(Numbers { ..blog, created: 5 }, overlay_mount)
 }
 
 test "each user has their own" {
-  first = folder_for(1, 23, 4)
+  first = folder_for(blog)
   Process.own_user = 1000
-  expect folder_for(1, 23, 4) != first
+  expect folder_for(blog) != first
 }
 
 test "the folders are made private" {
