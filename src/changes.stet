@@ -1,12 +1,13 @@
-// The files that carry changed names from callers to builds. They lie beside the locks.
+// The files that carry changed names from callers to builds. They lie beside the locks (see
+// layout), and decide only what a build is told.
 //
-// - request-….names is one request's notice, which its launcher files without taking a lock.
-// - owed.names is the ledger. Before each build, its runner moves the notices into that.
-// - build-N.changed is a build's list. It's a copy, which onebuild never reads.
+// - A notice has one request's names. Its launcher files it without taking a lock.
+// - The ledger has all that's owed. Before each build, its runner moves the notices into that.
+// - A list has the names for one build. It's a copy, which onebuild never reads.
 import bytes
 import io
 import system
-import unix
+import ./layout
 import ./ledger { Ledger, Name, Notice }
 import ./locks { Locks }
 import ./machine
@@ -33,17 +34,17 @@ pub fn file_request(folder: Path, job: Job, notice: Notice) -> Request {
   claim if succeeds {
     result.job == job
       and last machine.now returned result.arrived
-      and last notice_path(_, result) returned path
+      and last layout.notice(_, result) returned path
       and last io.rename(_, path, _) returned _
   }
 
-  draft = draft_path(folder)
+  draft = layout.names_draft(folder)
   loop {
     write_draft(folder, draft, notice)
     request = Request { job, arrived: machine.now() }
     io.rename(
       draft,
-      notice_path(folder, request),
+      layout.notice(folder, request),
       durable: false,
     ) catch io.Error { reason: :missing, .. } {
       continue
@@ -52,8 +53,6 @@ pub fn file_request(folder: Path, job: Job, notice: Notice) -> Request {
     return request
   }
 }
-
-fn draft_path(folder: Path) -> Path { "{folder}/request-{Process.pid()}.draft" }
 
 pub fn write_draft(folder: Path, path: Path, notice: Notice) {
   // This is all that a launcher writes, and it's to a file that it has just made.
@@ -66,20 +65,6 @@ pub fn write_draft(folder: Path, path: Path, notice: Notice) {
 
   // On a full disk this leaves a damaged notice, which gets a full build.
   draft.write_at(0, ledger.encode(notice)) catch _ {}
-}
-
-// The process ID tells apart two requests that arrive in the same instant.
-fn notice_path(folder: Path, request: Request) -> Path {
-  arrived = request.arrived
-  "{folder}/request-{request.job}-{arrived.boot}-{arrived.nanos}-{Process.pid()}.names"
-}
-
-// Returns none if this isn't the name of a notice.
-fn request_of(file_name: Str) -> Request? {
-  fields = try (try file_name.strip_prefix("request-")).strip_suffix(".names")
-  [job, boot, nanos, _] = fields.split('-').list() else return none
-  arrived = Instant { boot: try boot.to_u64(), nanos: try nanos.to_int() }
-  Request { job: try Job.of(try job.to_int()), arrived }
 }
 
 // A notice that's in the folder.
@@ -127,7 +112,7 @@ pub fn gather(locks: Locks, latest: Record, own: Request, began: Instant) -> Acc
 // Leaves out those that came too late for this build, which are for the next.
 fn list_notices(folder: Path, began: Instant) -> List<Filed> {
   io.list_names(folder)
-    .filter_map(file_name => Filed { file_name, request: try request_of(file_name) })
+    .filter_map(file_name => Filed { file_name, request: try layout.request_of(file_name) })
     .filter(filed => {
       filed.request.arrived.boot != began.boot or filed.request.arrived.nanos < began.nanos
     })
@@ -163,7 +148,7 @@ fn gaps(job: Job, since: Instant, began: Instant, filed: [Request]) -> List<Audi
 
 // Returns none if it's missing or damaged.
 fn load_ledger(folder: Path, latest: Record) -> Ledger? {
-  var owed = try read<Ledger>("{folder}/owed.names")
+  var owed = try read<Ledger>(layout.ledger(folder))
   if latest.runs.last() is some(run) { owed.settle(run) }
   owed
 }
@@ -177,19 +162,13 @@ fn read<T: bytes.Bytes<bytes.Anywhere> + Owned>(path: Path) -> T? {
 fn remove_drafts_and_lists(folder: Path) {
   for file_name in io.list_names(folder) {
     path: Path = "{folder}/{file_name}"
-    if is_numbered(file_name, "request-", ".draft") or locks.is_draft(file_name) {
-      io.remove(path, durable: false)
-    }
+    if layout.is_draft(file_name) { io.remove(path, durable: false) }
 
     // A build may have put anything in its list's place, and that mustn't stop the next.
-    if is_numbered(file_name, "build-", ".changed") {
+    if layout.is_list(file_name) {
       io.remove_tree(path, durable: false) catch _ {}
     }
   }
-}
-
-fn is_numbered(file_name: Str, prefix: Str, suffix: Str) -> Bool {
-  file_name.strip_prefix(prefix)?.strip_suffix(suffix)?.to_u64() is not none
 }
 
 // The list that a build gets. Its path is absolute.
@@ -198,7 +177,7 @@ pub data ChangeList { path: Text, count: Size }
 // Returns none if the build is full, as it is if there's no room for its list.
 pub fn Account.write_list(self, job: Job, number: Int) -> ChangeList? {
   names = try @ledger.list_for(job)
-  path: Path = "{@folder}/build-{number}.changed"
+  path = layout.list(@folder, number)
   {
     sharing.create_new(@folder, path).write_at(0, names.flat_map(name => concat([name, "\n"])))
     ChangeList { path: io.real_path(path), count: names.size }
@@ -211,11 +190,12 @@ pub fn Account.write_list(self, job: Job, number: Int) -> ChangeList? {
 pub fn Account.save(edit self, latest: Record) {
   @ledger.advance(latest, @ledger.as_of)
 
-  // io.save would have to give it the old one's mode and group, which may be another user's.
-  draft = draft_path(@folder)
+  // io.save would have to give it the old one's mode and group, which may be another user's. The
+  // draft is named as a notice's is, so that the next runner removes it if this one is killed.
+  draft = layout.names_draft(@folder)
   {
     sharing.create_new(@folder, draft).write_at(0, ledger.encode(@ledger))
-    io.rename(draft, "{@folder}/owed.names", durable: false)
+    io.rename(draft, layout.ledger(@folder), durable: false)
   } catch _ {
     // If there's no room, the next runner sees that the old ledger has missed a build.
     io.remove(draft, durable: false) catch _ {}

@@ -14,6 +14,7 @@ import system
 import unix
 import xxh
 import ./identity
+import ./layout { LockFile }
 import ./machine
 import ./record { Audience, FolderId, Job, Record, Request, Standing }
 import ./sharing
@@ -64,16 +65,16 @@ fn open_files(folder: Path) -> Locks {
   Locks {
     folder,
     id: xxh.xxh64(identity.of(folder)),
-    build: sharing.open_to_write(folder, "{folder}/build.lock"),
-    next: sharing.open_to_write(folder, "{folder}/next.lock"),
+    build: sharing.open_to_write(folder, layout.lock_file(folder, :build)),
+    next: sharing.open_to_write(folder, layout.lock_file(folder, :next)),
   }
 }
 
 // Whether these are another folder's very files, as in a copy that was made of hard links.
 fn Locks.are_borrowed(self) -> Bool {
   // The name is checked second, since replacing the file here leaves it with one link elsewhere.
-  is_only_here =
-    file_details.metadata_of(@build).links == 1 and is_named(@build, "{@folder}/build.lock")
+  is_only_here = file_details.metadata_of(@build).links == 1
+    and is_named(@build, layout.lock_file(@folder, :build))
 
   not is_only_here and @read_record() is some(found) and found.is_foreign(@id)
 }
@@ -83,28 +84,20 @@ fn Locks.are_borrowed(self) -> Bool {
 // files borrowed, at least one finds its drafts gone.
 fn replace_borrowed_files(folder: Path) {
   // build.lock goes last, since it's the one that callers look at.
-  names = ["next.lock", "build.lock"]
-  own = "-{Process.pid()}.draft"
-  for name in names { _ = sharing.open_to_write(folder, "{folder}/{name}{own}") }
+  both = [LockFile.next, :build]
+  for which in both {
+    _ = sharing.open_to_write(folder, layout.lock_draft(folder, which))
+  }
+
   for name in io.list_names(folder) {
-    if is_draft(name) and not name.ends_with(own) { io.remove("{folder}/{name}", durable: false) }
+    if layout.is_anothers_lock_draft(name) { io.remove("{folder}/{name}", durable: false) }
   }
 
   if not open_files(folder).are_borrowed() { return }
-  for name in names {
-    io.rename(
-      "{folder}/{name}{own}",
-      "{folder}/{name}",
-      durable: false,
-    ) catch io.Error { reason: :missing, .. } {
-      return
-    }
+  for which in both {
+    (draft, path) = (layout.lock_draft(folder, which), layout.lock_file(folder, which))
+    io.rename(draft, path, durable: false) catch io.Error { reason: :missing, .. } { return }
   }
-}
-
-// Whether it's the draft of a lock file. One can be removed at any time.
-pub fn is_draft(name: Str) -> Bool {
-  (name.starts_with("build.lock-") or name.starts_with("next.lock-")) and name.ends_with(".draft")
 }
 
 // These two return false if another process has the lock.
@@ -237,30 +230,30 @@ pub fn Locks.save(self, latest: Record) {
   if @build.size() > contents.size { @build.resize(contents.size) }
 }
 
-fn Locks.log_path(self, number: Int) -> Path { "{@folder}/build-{number}.log" }
-
 // Makes a new file, since a helper from before the record was last reset may still write to the
 // old.
 pub fn Locks.create_log(self, number: Int) -> Path {
   @remove_log(number)
-  _ = sharing.create_new(@folder, @log_path(number))
-  @log_path(number)
+  _ = sharing.create_new(@folder, layout.log(@folder, number))
+  layout.log(@folder, number)
 }
 
 // Fails if the record has been removed or replaced, since another's build could then have this
 // number.
 pub fn Locks.open_log(self, number: Int) -> io.File {
-  log = io.open(@log_path(number))
-  check_named(@build, "{@folder}/build.lock")
+  log = io.open(layout.log(@folder, number))
+  check_named(@build, layout.lock_file(@folder, :build))
   log
 }
 
-pub fn Locks.remove_log(self, number: Int) { io.remove(@log_path(number), durable: false) }
+pub fn Locks.remove_log(self, number: Int) {
+  io.remove(layout.log(@folder, number), durable: false)
+}
 
 // Fails if either file has been removed or replaced, since newcomers would then lock another.
 pub fn Locks.check_in_place(self) {
-  check_named(@build, "{@folder}/build.lock")
-  check_named(@next, "{@folder}/next.lock")
+  check_named(@build, layout.lock_file(@folder, :build))
+  check_named(@next, layout.lock_file(@folder, :next))
 }
 
 // A job's marks lie in order of arrival, from a place that its hash picks, so one question covers

@@ -2,13 +2,17 @@
 import io
 import printf
 import time
+import ./layout
 import ./locks { Locks }
 import ./machine
 import ./place { Place }
 import ./record { Run }
 
 pub fn report(place: Place) -> Text {
-  if not place.exists() or not io.exists("{place.folder}/build.lock") { return "no builds yet\n" }
+  if not place.exists() or not io.exists(layout.lock_file(place.folder, :build)) {
+    return "no builds yet\n"
+  }
+
   locks = Locks.open(place.folder)
   is_watched = locks.is_build_taken()
   record = locks.load() else return "the record is damaged, and the next build will replace it\n"
