@@ -3,6 +3,7 @@
 import io
 import system
 import ./locks { Locks }
+import ./logs
 import ./record { Delay, Ending, Run }
 
 const chunk_size = 1 << 16
@@ -55,7 +56,7 @@ fn Display.switch_to(edit self, locks: Locks, run: Run) {
 
   Log.line("onebuild: build {run.number} covers this request")
   (@followed, @copied) = (run, 0)
-  @log = locks.open_log(run.number) catch e {
+  @log = logs.open(locks, run.number) catch e {
     @give_up_output(e)
     return
   }

@@ -12,7 +12,7 @@ type Padding = Int where 0 <= it <= 10_000
 test "each line that's in the log at a look is shown once, and whole" (steps: List<Step>) {
   locks = Locks.open(".")
   run = Run { number: 1, job: 0, began: Instant { boot: 0, nanos: 0 }, state: :lost }
-  log = io.open_to_write(locks.create_log(run.number))
+  log = io.open_to_write(logs.create(locks, run.number))
   var display = Display.new(), unseen = "", expected = ""
   for at, step in steps {
     match step {

@@ -73,9 +73,7 @@ fn open_files(folder: Path) -> Locks {
 // Whether these are another folder's very files, as in a copy that was made of hard links.
 fn Locks.are_borrowed(self) -> Bool {
   // The name is checked second, since replacing the file here leaves it with one link elsewhere.
-  is_only_here = file_details.metadata_of(@build).links == 1
-    and is_named(@build, layout.lock_file(@folder, :build))
-
+  is_only_here = file_details.metadata_of(@build).links == 1 and @is_named(:build)
   not is_only_here and @read_record() is some(found) and found.is_foreign(@id)
 }
 
@@ -230,30 +228,26 @@ pub fn Locks.save(self, latest: Record) {
   if @build.size() > contents.size { @build.resize(contents.size) }
 }
 
-// Makes a new file, since a helper from before the record was last reset may still write to the
-// old.
-pub fn Locks.create_log(self, number: Int) -> Path {
-  @remove_log(number)
-  _ = sharing.create_new(@folder, layout.log(@folder, number))
-  layout.log(@folder, number)
-}
-
-// Fails if the record has been removed or replaced, since another's build could then have this
-// number.
-pub fn Locks.open_log(self, number: Int) -> io.File {
-  log = io.open(layout.log(@folder, number))
-  check_named(@build, layout.lock_file(@folder, :build))
-  log
-}
-
-pub fn Locks.remove_log(self, number: Int) {
-  io.remove(layout.log(@folder, number), durable: false)
-}
-
 // Fails if either file has been removed or replaced, since newcomers would then lock another.
 pub fn Locks.check_in_place(self) {
-  check_named(@build, layout.lock_file(@folder, :build))
-  check_named(@next, layout.lock_file(@folder, :next))
+  for which in LockFile.all { @check_named(which) }
+}
+
+// Fails if this file no longer has its name in the folder.
+pub fn Locks.check_named(self, which: LockFile) {
+  file = match which {
+    :build => @build
+    :next => @next
+  }
+
+  path = layout.lock_file(@folder, which)
+  named = file_details.metadata(path, true) else fail file.error(:missing)
+  if not named.is_same_file(file_details.metadata_of(file)) { fail file.error(:changed) }
+}
+
+fn Locks.is_named(self, which: LockFile) -> Bool {
+  @check_named(which) catch io.Error { reason: :missing | :changed, .. } { return false }
+  true
 }
 
 // A job's marks lie in order of arrival, from a place that its hash picks, so one question covers
@@ -264,16 +258,6 @@ fn mark_byte(job: Job, nanos: Int) -> Int {
   claim result >= record.job_count
 
   record.job_count + job / 2 + nanos.clamp(0, record.job_count / 2)
-}
-
-fn check_named(file: io.File, path: Path) {
-  named = file_details.metadata(path, true) else fail file.error(:missing)
-  if not named.is_same_file(file_details.metadata_of(file)) { fail file.error(:changed) }
-}
-
-fn is_named(file: io.File, path: Path) -> Bool {
-  check_named(file, path) catch io.Error { reason: :missing | :changed, .. } { return false }
-  true
 }
 
 fn read_whole(file: io.File) -> List<u8> {

@@ -96,14 +96,6 @@ test "a lock file that's removed or replaced is noticed" {
   expect locks.check_in_place() fails io.Error { reason: :changed, .. }
 }
 
-test "a helper that still has an old log can't write in the new one of that number" {
-  locks = Locks.open(".")
-  helper = io.open_to_write(locks.create_log(1))
-  log = locks.create_log(1)
-  helper.add("left over")
-  expect io.read_text(log) == ""
-}
-
 const request = Request { job: 0, arrived: Instant { boot: 0, nanos: 0 } }
 
 // A record whose only build covers `request`, and is still going.

@@ -6,6 +6,7 @@ import ./build { Build, Words }
 import ./changes { Account }
 import ./lineage
 import ./locks { Locks, View }
+import ./logs
 import ./machine
 import ./pace
 import ./record {
@@ -214,7 +215,7 @@ fn run_next(locks: Locks, request: Request, command: Words) {
   list = account.write_list(request.job, number)
   make_room(locks, edit record, request.arrived.boot)
   account.save(record)
-  var child = build.prepare(command, locks.create_log(number), list?.path)
+  var child = build.prepare(command, logs.create(locks, number), list?.path)
   record.begin(Run {
     number,
     job: request.job,
@@ -266,7 +267,7 @@ fn make_room(locks: Locks, edit latest: Record, boot: u64) {
       continue
     }
 
-    locks.remove_log(latest.runs[at].number)
+    logs.remove(locks, latest.runs[at].number)
     latest.forget(at)
   }
 }
