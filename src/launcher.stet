@@ -77,7 +77,7 @@ pub fn request_build(dir: Path?, command: Words, notice: Notice, delay: Delay) -
 
   // Wherever it's killed or suspended, it leaves no lock that anyone waits for, and no record half
   // written.
-  claim before Disk.lock(_, at, _, mode) { at >= record.job_count and mode is :shared }
+  claim before Disk.lock(_, at, _, mode) { locks.is_past_next_locks(at) and mode is :shared }
   claim never uses Disk.lock except [Locks.mark]
   claim never uses FileControl.flock
   claim never uses Disk.write_at except [changes.write_draft]

@@ -33,7 +33,15 @@ pub type Locks {
 
 pub type Seat = Int where 0 <= it < seat_count
 pub const seat_count = 64
-const first_seat = record.job_count
+
+// Which bytes are locked. An older onebuild may be using the same files, so these can't move.
+// In build.lock, the seats lie far past the build lock.
+const build_byte = 0
+const first_seat = 1 << 61
+
+// In next.lock, a job's number is the byte of its next lock, and the marks come after all of those.
+const first_mark = 1 << 61
+const mark_span = 1 << 60  // how many nanoseconds of arrivals get bytes of their own
 
 // Creates the files if they're missing, but not the folder, which may have to be private. Nothing
 // is synced, here or later, since no caller outlives a power cut.
@@ -67,9 +75,9 @@ fn open_files(folder: Path) -> Locks {
 
 // These two return false if another process has the lock.
 pub fn Locks.try_take_build(self) -> Bool {
-  claim if succeeds and result { Disk.lock(_, 0, 1, :exclusive) returned :done }
+  claim if succeeds and result { Disk.lock(_, build_byte, 1, :exclusive) returned :done }
 
-  try_lock(@build, 0)
+  try_lock(@build, build_byte)
 }
 
 pub fn Locks.try_take_next(self, job: Job) -> Bool {
@@ -83,13 +91,13 @@ pub fn Locks.release_next(self, job: Job) {
 }
 
 // These two ask whether another process has the lock. They don't take it, even for a moment.
-pub fn Locks.is_build_taken(self) -> Bool { is_locked(@build, 0, record.job_count) }
-pub fn Locks.is_any_next_taken(self) -> Bool { is_locked(@next, 0, record.job_count) }
+pub fn Locks.is_build_taken(self) -> Bool { is_locked(@build, 0, first_seat) }
+pub fn Locks.is_any_next_taken(self) -> Bool { is_locked(@next, 0, first_mark) }
 
 // Keeps the seat until this process lets go of the files, unless another has it already.
 pub fn Locks.try_take_seat(self, seat: Seat) {
   // No seat gets in the way of the build lock, or is taken for it.
-  claim before Disk.lock(_, at, _, _) { at >= record.job_count }
+  claim before Disk.lock(_, at, _, _) { build_byte < first_seat <= at }
 
   _ = try_lock(@build, first_seat + seat)
 }
@@ -153,14 +161,19 @@ pub fn Locks.check_named(self, which: LockFile) {
   if not named.is_same_file(file_details.metadata_of(file)) { fail file.error(:changed) }
 }
 
+// Whether this byte of next.lock comes after every job's next lock.
+pub spec fn is_past_next_locks(at: Int) -> Bool {
+  every job: Job { job < at }
+}
+
 // A job's marks lie in order of arrival, from a place that its hash picks, so one question covers
 // an audience. Two jobs' marks can mingle, as do all those after 36 years without a reboot, but
 // that only keeps a run for longer than it's needed.
 fn mark_byte(job: Job, nanos: Int) -> Int {
   // No mark gets in the way of a next lock.
-  claim result >= record.job_count
+  claim is_past_next_locks(result) and result >= first_mark
 
-  record.job_count + job / 2 + nanos.clamp(0, record.job_count / 2)
+  first_mark + job / 2 + nanos.clamp(0, mark_span)
 }
 
 fn try_lock(file: io.File, at: Int) -> Bool {
