@@ -10,9 +10,9 @@ import io
 import net
 import system
 import tasks
-import unix
 import ./lineage
-import ./record { BuildProcess, Ending, Pid, SignalNumber }
+import ./processes
+import ./record { BuildProcess, Ending, Pid, SignalNumber, Words }
 import ./relay { Relay }
 
 // As with env and timeout, these exit codes aren't the command's own.
@@ -22,9 +22,6 @@ const not_found: u8 = 127
 
 const go = "go"
 const reap_interval = 50ms
-
-// The command's program and then its arguments.
-pub type Words = List<Text> where it.size > 0
 
 pub type Build {
   child: exec.ChildId,
@@ -42,11 +39,11 @@ pub fn prepare(command: Words, log: Path, list: Text?) -> Build {
   arguments: List<Text> = ["gate", "--"] + command
   :ok(reading, writing) = Exec.pipe() else fail error.other("can't make a pipe for the output")
   loop {
-    child = start_self(arguments, :pipe, :conn(writing.id()), :same_as_output, list: list)
+    child = processes.start_self(arguments, :pipe, :conn(writing.id()), :same_as_output, list: list)
     gate = Exec.stream(child, :input) else panic("the input is a pipe")
     pid = Pid.of(Exec.pid(child)) else panic("a child has an ID until it's waited for")
-    if start_time_of(pid) is some(start_time) {
-      process = BuildProcess { pid, start_time }
+    if processes.look_up(pid) is some(found) {
+      process = BuildProcess { pid, start_time: found.start_time }
       return Build { child, gate, process, relay: Relay.start(reading, log, process) }
     }
 
@@ -130,42 +127,4 @@ pub fn is_released() -> Bool {
   claim if succeeds and result { last io.read_stdin returned heard and heard.size > 0 }
 
   io.read_stdin() == go.bytes
-}
-
-// Starts another copy of this program. It outlives this one, and has a session of its own, so that
-// a signal to this one's terminal or process group doesn't reach it. Its ONEBUILD_CHANGED is
-// `list`, whatever this one's is.
-pub fn start_self(
-  arguments: [Text],
-  input: exec.Stdio,
-  output: exec.Stdio,
-  errors: exec.Stdio,
-  name: Setting = "onebuild",
-  list: Text? = none,
-) -> exec.ChildId {
-  var options = exec.Start { input, output, error: errors, group: :new_session, argv0: name }
-  match list {
-    some(path) => options.env.push(exec.Variable { name: "ONEBUILD_CHANGED", value: path })
-    none => options.settings.push(exec.unset("ONEBUILD_CHANGED"))
-  }
-
-  match exec.start_detached(exec.any_program("/proc/self/exe", arguments), options) {
-    :started(child) => child
-    :not_runnable => fail error.other("can't start another copy of this program")
-    :failed(reason) => fail error.other("can't start another copy of this program: {reason}")
-  }
-}
-
-// Only for a process from this boot, since one from an earlier boot can have the same numbers.
-pub fn is_running(process: BuildProcess) -> Bool {
-  start_time_of(process.pid) == process.start_time
-}
-
-// Returns none if the process has exited, even if nobody has reaped it.
-fn start_time_of(pid: Pid) -> Int? {
-  match Machine.process(pid) {
-    :ok(info) => info.start_time else fail error.other("process {pid} has no start time")
-    :failed(:missing) => none
-    :failed(reason) => fail error.other("can't look at process {pid}: {reason}")
-  }
 }

@@ -5,7 +5,6 @@ import exec
 import net
 import system
 import tasks
-import ./build { Words }
 import ./changes
 import ./display { Display }
 import ./ledger { Notice }
@@ -14,7 +13,8 @@ import ./locks { Locks, View }
 import ./machine
 import ./pace
 import ./place { Place }
-import ./record { Delay, Ending, Record, Request }
+import ./processes
+import ./record { Delay, Ending, Record, Request, Words }
 
 // A launcher looks often at first, so that a quick build is quickly answered.
 const first_interval = 2ms
@@ -131,13 +131,13 @@ fn check_ancestry(latest: Record, boot: u64) {
       and latest.unfinished() is some(run)
       and run.state is :running(process)
       and run.began.boot == boot {
-    lineage.is_below(process) returned false or build.is_running(process) returned false
+    lineage.is_below(process) returned false or processes.is_running(process) returned false
   }
 
   run = latest.unfinished() else return
   process = run.process_in(boot) else return
   if not lineage.is_below(process) { return }
-  if build.is_running(process) { fail error.other("called from inside build {run.number}") }
+  if processes.is_running(process) { fail error.other("called from inside build {run.number}") }
 
   // If that build is lost, its helpers are killed before the next. This request mustn't be.
   lineage.leave()
@@ -155,7 +155,7 @@ fn start_runner(folder: Path, request: Request, delay: Delay, command: Words) ->
     "--",
   ]
 
-  build.start_self(arguments + command, :discard, :discard, :pipe)
+  processes.start_self(arguments + command, :discard, :discard, :pipe)
 }
 
 // Waits longer in a crowd, but only until the runner exits. The record has to keep a result until

@@ -6,8 +6,8 @@
 import error
 import io
 import unix
-import ./build
 import ./machine
+import ./processes { Living }
 import ./record { BuildProcess, Pid }
 
 type Tag = Int where no_build <= it < no_build + tag_count
@@ -211,28 +211,26 @@ fn wait_until_gone(process: Sighting) {
 
 // Returns none if the process has exited, or the system hides it from this user.
 fn sight(pid: Pid) -> Sighting? {
-  info = match Machine.process(pid) {
-    :ok(info) => info
-    :failed(:missing | :denied) => return none
-    :failed(reason) => fail error.other("can't look at process {pid}: {reason}")
-  }
-
-  start_time = info.start_time else fail error.other("process {pid} has no start time")
+  Living { start_time, parent } = try processes.look_up(pid, skip_hidden: true)
   process = BuildProcess { pid, start_time }
   limits = try read_about(process, "limits")
   session = session_in(try read_about(process, "stat"))
-  Sighting { pid, start_time, parent: info.parent, session, tags: tags_in(limits) }
+  Sighting { pid, start_time, parent, session, tags: tags_in(limits) }
 }
 
 // Reads one of its files in /proc. Returns none if the process has exited, and no text if the
 // system hides the file.
 fn read_about(process: BuildProcess, name: Str) -> Text? {
   contents = io.read("/proc/{process.pid}/{name}") catch e {
-    if e.reason is not :missing | :denied and build.is_running(process) { fail e }
+    if e.reason is not :missing | :denied and processes.is_running(process) { fail e }
     []
   }
 
-  if contents.is_empty() and not build.is_running(process) { none } else { contents.utf8_lossy() }
+  if contents.is_empty() and not processes.is_running(process) {
+    none
+  } else {
+    contents.utf8_lossy()
+  }
 }
 
 // Reads the text of /proc/PID/stat. The name in its brackets can contain anything.

@@ -64,6 +64,13 @@ test "a child that was forked as its parent was killed is found, but not its ses
   expect descendants([child, later, elsewhere], trail) == [child]
 }
 
+test "a process that's hidden is passed over by the search, but isn't taken for a build's end" {
+  add_process(101, 1, 51, lost)
+  for _ in 0..2 { Machine.process.answer_next(:failed(:denied)) }
+  expect sight(101) is none
+  expect processes.is_running(BuildProcess { pid: 101, start_time: 51 }) fails error.Error { .. }
+}
+
 test "a process whose limits are hidden doesn't stop the next build" {
   add_process(101, 1, 51, none)
   Fs.denied.push("/proc/101/limits")

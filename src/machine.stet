@@ -4,9 +4,9 @@ import io
 import tasks
 import unix
 import xxh
-import ./build { Words }
 import ./identity
-import ./record { Instant, Job, Run }
+import ./processes
+import ./record { Instant, Job, Run, Words }
 
 pub fn now() -> Instant {
   nanos = Process.read_clock(:since_boot)
@@ -38,5 +38,5 @@ pub fn is_still_going(run: Run) -> Bool {
         and time != process.start_time)
   }
 
-  run.state is :running(process) and run.began.boot == now().boot and build.is_running(process)
+  run.state is :running(process) and run.began.boot == now().boot and processes.is_running(process)
 }

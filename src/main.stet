@@ -1,11 +1,11 @@
 import cli
 import io
 import system
-import ./build { Words }
+import ./build
 import ./launcher
 import ./ledger { Notice }
 import ./place { Place }
-import ./record { BuildProcess, Delay, Instant, Job, Pid, Request }
+import ./record { BuildProcess, Delay, Instant, Job, Pid, Request, Words }
 import ./relay
 import ./runner
 import ./sharing

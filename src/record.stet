@@ -10,6 +10,9 @@ pub const recent_count = 16
 // it starts again at each boot.
 pub data Instant { boot: u64, nanos: Int }
 
+// The command's program and then its arguments.
+pub type Words = List<Text> where it.size > 0
+
 // A hash of a command and its working folder. Requests for the same job can share a build.
 pub type Job = Int where 0 <= it < job_count
 pub const job_count = 1 << 61

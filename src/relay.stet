@@ -9,7 +9,7 @@ import io
 import net
 import system
 import tasks
-import ./build
+import ./processes
 import ./record { BuildProcess }
 
 const chunk_size = 1 << 16
@@ -40,7 +40,7 @@ pub fn Relay.start(take pipe: net.Conn, log: Path, source: BuildProcess) -> Rela
 // Its command line has neither the command nor this program's name, so `pkill -f` spares it.
 fn Relay.start_process(edit self) {
   arguments: List<Text> = ["relay", "--pid={@source.pid}", "--start-time={@source.start_time}"]
-  @child = build.start_self(arguments, :conn(@pipe.id()), :file(@log, :append), :pipe, "output")
+  @child = processes.start_self(arguments, :conn(@pipe.id()), :file(@log, :append), :pipe, "output")
 }
 
 pub fn Relay.keep_going(edit self) {
@@ -90,7 +90,7 @@ pub fn carry(source: BuildProcess, read: fn(Duration) -> List<u8>?) {
   var is_log_whole = true, copied_since_end = 0
   loop {
     // Once the build has ended, the rest of what it printed is in the pipe.
-    has_ended = not build.is_running(source)
+    has_ended = not processes.is_running(source)
     chunk = read(if has_ended { 0s } else { poll_interval }) else break
     if not add_to_log(chunk) { is_log_whole = false }
     if has_ended {

@@ -2,7 +2,7 @@
 // Only runners hold locks that others wait for, so a launcher that's killed or suspended can't hold
 // anyone up.
 import system
-import ./build { Build, Words }
+import ./build { Build }
 import ./changes { Account }
 import ./lineage
 import ./locks { Locks, View }
@@ -10,7 +10,7 @@ import ./logs
 import ./machine
 import ./pace
 import ./record {
-  Delay, Label, Record, Request, Run, is_fresh, is_in, is_owed, is_past, max_label_bytes,
+  Delay, Label, Record, Request, Run, Words, is_fresh, is_in, is_owed, is_past, max_label_bytes,
   recent_count,
 }
 
