@@ -1,40 +1,18 @@
-// Which processes descend from a build, even once its runner and its own process are gone.
-//
-// A build carries a tag, which is a soft resource limit that's too large ever to be reached. Every
-// process inherits its limits, whatever it does to its session, variables and streams, and /proc
-// shows them. A variable could be cleared, or copied to a stranger, and a session's ID gets reused.
+// Which processes descend from a build, even once its runner and its own process are gone. They're
+// known by the build's tag (see tags), or else by a parent that's known.
 import error
 import io
 import unix
 import ./machine
 import ./processes { Living }
 import ./record { BuildProcess, Pid }
+import ./tags { Tag, no_build, set_tags, tag_of, tags_in }
 
-type Tag = Int where no_build <= it < no_build + tag_count
-const tag_count = 1 << 60
-
-// Two tags in one limit. With either of them, it gives the other. No blend is a tag.
-type Blend = Int where no_build + tag_count <= it < unix.unlimited
-
-// The tag of a process that has left the build that it descends from.
-const no_build = 1 << 61
-
-// Linux has no process ID this large. That leaves room in a tag for 87 years of start times.
-const pid_limit = 1 << 22
-const start_time_limit = 1 << 38
 const nanos_per_tick = 10_000_000  // the unit of a start time
 
 // How long to wait for a process that this user may not kill.
 const patience = 5s
 const poll_interval = 5ms
-
-// The limits that carry tags, and their rows in /proc. A build can set any one and lose no
-// tag, which takes two of them, or all three for a nested build.
-table Carrier   | resource: unix.Resource | row: Str {
-  file_size     | :file_size              | "Max file size"
-  data_size     | :heap                   | "Max data size"
-  address_space | :memory                 | "Max address space"
-}
 
 // What one look at a process showed.
 data Sighting { pid: Pid, start_time: Int, parent: Int, session: Int?, tags: List<Tag> }
@@ -51,30 +29,6 @@ fn Trail.leads_to(self, process: Sighting) -> Bool {
       and process.start_time <= @killed_at)
 }
 
-fn tag_of(process: BuildProcess) -> Tag {
-  no_build + process.start_time.floor_mod(start_time_limit) * pid_limit + process.pid % pid_limit
-}
-
-// No two builds of one boot have the same tag, however far apart they are.
-pub proof fn tags_differ(a: BuildProcess, b: BuildProcess) {
-  require a.pid < pid_limit, 0 <= a.start_time < start_time_limit
-  require b.pid < pid_limit, 0 <= b.start_time < start_time_limit
-  claim tag_of(a) != no_build
-  claim if tag_of(a) == tag_of(b) { a == b }
-}
-
-fn blend(a: Tag, b: Tag) -> Blend {
-  claim other_in(result, a) == b and other_in(result, b) == a
-
-  sum = (a - no_build) + (b - no_build)
-  no_build + tag_count + if sum < tag_count { sum } else { sum - tag_count }
-}
-
-fn other_in(both: Blend, known: Tag) -> Tag {
-  difference = both - tag_count - known
-  no_build + if difference < 0 { difference + tag_count } else { difference }
-}
-
 // For a build's own process. If another folder's build asked for this one, it keeps that tag too.
 pub fn begin() {
   me = sight(Process.pid()) else fail error.other("can't look at the build's process")
@@ -84,33 +38,6 @@ pub fn begin() {
 
 // From now on, neither this process nor those that it starts are killed with a lost build.
 pub fn leave() { set_tags(no_build, no_build) }
-
-// The limits that are free get `own`, `outer` and their blend, in that order. One that the user has
-// set is left as it is.
-fn set_tags(own: Tag, outer: Tag) {
-  // No limit that could be reached is ever set or lifted.
-  claim before ProcessControl.set_resource_limit(resource, soft, hard) {
-    soft >= no_build
-      and last Process.resource_limit(resource) returned :ok(old_soft, old_hard)
-      and old_soft >= no_build
-      and hard == old_hard
-  }
-
-  var values: List<Int> = [own, outer, if own == outer { own } else { blend(own, outer) }]
-  for carrier in Carrier.all {
-    :ok(soft, hard) = Process.resource_limit(carrier.resource)
-      else fail error.other("can't read this process's limits")
-
-    if soft < no_build or hard != unix.unlimited { continue }
-
-    // One tag needs only two limits, and some programs complain of any limit on address space.
-    if carrier is :address_space and own == outer and soft == unix.unlimited { continue }
-    if ProcessControl.set_resource_limit(carrier.resource, values.remove(0), hard)
-        is :failed(reason) {
-      fail error.other("can't tag this process: {reason}")
-    }
-  }
-}
 
 // Whether this process descends from that build. Only for a build from this boot.
 pub fn is_below(process: BuildProcess) -> Bool {
@@ -237,26 +164,4 @@ fn read_about(process: BuildProcess, name: Str) -> Text? {
 fn session_in(stat: Str) -> Int? {
   fields = try stat.cut_last(')').1
   fields.words().get(3)?.to_int()
-}
-
-// Reads the text of /proc/PID/limits. The innermost build's tag comes first.
-fn tags_in(limits: Str) -> List<Tag> {
-  if soft_limit_in(limits, :address_space) is some(third) and Blend.of(third) is some(both) {
-    // All three were free, so the other two had the tags. Either may have been changed since.
-    var tags = List<Tag>()
-    if tag_in(limits, :file_size) is some(own) { tags.extend([own, other_in(both, own)]) }
-    if tag_in(limits, :data_size) is some(outer) { tags.extend([other_in(both, outer), outer]) }
-    return tags
-  }
-
-  Carrier.all.filter_map(carrier => tag_in(limits, carrier))
-}
-
-fn tag_in(limits: Str, carrier: Carrier) -> Tag? { Tag.of(try soft_limit_in(limits, carrier)) }
-
-// Returns none if it's unlimited, or has a hard limit.
-fn soft_limit_in(limits: Str, carrier: Carrier) -> Int? {
-  row = try limits.lines().filter_map(line => line.strip_prefix(carrier.row)).first()
-  [soft, "unlimited", _] = row.words().list() else return none
-  soft.to_int()
 }

@@ -1,21 +1,11 @@
 import system { FakeDisk }
 import unix { FakeMachine, FakeProcess }
+import ./tags { limits_with }
 
 with Fs, Disk, FileInfo, FileControl = FakeDisk.new()
 with Process, ProcessControl = FakeProcess.new(), Machine = FakeMachine.new()
 
 const lost = BuildProcess { pid: 100, start_time: 50 }
-
-fn limits_with(file_size: Str, data_size: Str, address_space: Str = "unlimited") -> Text {
-  """
-    Limit                     Soft Limit           Hard Limit           Units
-    Max cpu time              unlimited            unlimited            seconds
-    Max file size             {file_size.pad_end(20)} unlimited            bytes
-    Max data size             {data_size.pad_end(20)} unlimited            bytes
-    Max core file size        0                    unlimited            bytes
-    Max address space         {address_space.pad_end(20)} unlimited            bytes
-    """
-}
 
 // Adds a process to the machine. It descends from the given build, if there is one.
 fn add_process(pid: Pid, parent: Int, start_time: Int, from: BuildProcess?) {
@@ -24,16 +14,6 @@ fn add_process(pid: Pid, parent: Int, start_time: Int, from: BuildProcess?) {
   Machine.processes[pid] = unix.ProcessInfo { name: "sh", parent, memory: none, start_time }
 }
 
-expect tags_in(limits_with("unlimited", "4096")) == []
-expect tags_in(limits_with("512", "{no_build + 7}")) == [no_build + 7]
-expect tags_in(limits_with("{no_build + 9}", "{no_build + 7}")) == [no_build + 9, no_build + 7]
-expect tags_in(limits_with("{Int.max_value()}", "{u64.max_value() - 1}")) == []
-
-// With one of its two tags gone, a nested build's own still comes first.
-const nested = blend(no_build + 9, no_build + 7)
-expect tags_in(limits_with("512", "{no_build + 7}", "{nested}")) == [no_build + 9, no_build + 7]
-expect tags_in(limits_with("{no_build + 9}", "512", "{nested}")) == [no_build + 9, no_build + 7]
-expect tags_in(limits_with("512", "512", "{nested}")) == []
 expect session_in("12 (a) S 1 2 3) R 11 10 9 0 -1") == 9
 
 test "a later build with the same process ID, and what it left, are strangers" {
