@@ -11,14 +11,10 @@ import ./ledger { Notice }
 import ./lineage
 import ./locks { Locks, View }
 import ./machine
-import ./pace
+import ./pace { LauncherPace }
 import ./place { Place }
 import ./processes
 import ./record { Delay, Ending, Record, Request, Words }
-
-// A launcher looks often at first, so that a quick build is quickly answered.
-const first_interval = 2ms
-const longest_interval = 50ms
 
 // Returns how the build that covered this request ended.
 pub fn request_build(dir: Path?, command: Words, notice: Notice, delay: Delay) -> Ending {
@@ -89,7 +85,7 @@ pub fn request_build(dir: Path?, command: Words, notice: Notice, delay: Delay) -
   check_ancestry(locks.load() else Record.new(), machine.now().boot)
   request = changes.file_request(place.folder, job, notice)
   locks.mark(request)
-  var display = Display.new(), runner: exec.ChildId? = none, interval = first_interval
+  var display = Display.new(), runner: exec.ChildId? = none, pacing = LauncherPace.new()
   loop {
     view = locks.look()
     match view.standing(request) {
@@ -97,7 +93,10 @@ pub fn request_build(dir: Path?, command: Words, notice: Notice, delay: Delay) -
         display.finish(locks, view.record.run(number), ending)
         return ending
       }
-      :building(number) => display.follow(locks, view.record.run(number))
+      :building(number) => {
+        display.follow(locks, view.record.run(number))
+        pacing.pause()
+      }
       :uncovered => {
         if runner is some(child) {
           if Exec.has_ended(child) {
@@ -115,12 +114,9 @@ pub fn request_build(dir: Path?, command: Words, notice: Notice, delay: Delay) -
           display.wait_behind(run.number)
         }
 
-        if runner is some(child) { make_way(locks, child) }
+        pacing.pause_in_queue(locks, runner)
       }
     }
-
-    machine.pause(interval)
-    interval = min(interval + interval / 4, longest_interval)
   }
 }
 
@@ -156,14 +152,6 @@ fn start_runner(folder: Path, request: Request, delay: Delay, command: Words) ->
   ]
 
   processes.start_self(arguments + command, :discard, :discard, :pipe)
-}
-
-// Waits longer in a crowd, but only until the runner exits. The record has to keep a result until
-// its launcher has read it, and a long record would slow every build.
-fn make_way(locks: Locks, runner: exec.ChildId) {
-  extra = pace.extra_pause(locks)
-  if extra == 0s { return }
-  _ = tasks.limit_waits(extra, () => Exec.wait_without_reaping(runner))
 }
 
 // A runner that was killed can be replaced. One that failed, as on a full disk, would only fail

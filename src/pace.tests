@@ -18,25 +18,25 @@ fn crowd_of(size: Int, job_step: Int) -> Locks {
   crowd
 }
 
-fn usual_extra() -> Duration {
+fn usual_allowance() -> Duration {
   locks = Locks.open(".")
   var total = 0s
-  for _ in 0..100 { total += extra_pause(locks) }
+  for _ in 0..100 { total += crowd_allowance(locks) }
   total / 100
 }
 
 test "a crowd's pause is in step with its size, however many commands it has" {
   size = each(100, 300, 2000, 10_000)
   crowd = crowd_of(size, job_step: each(0, 1))
-  expect 300us * size <= usual_extra() <= 3ms * size
+  expect 300us * size <= usual_allowance() <= 3ms * size
   _ = take crowd
-  expect usual_extra() == 0s
+  expect usual_allowance() == 0s
 }
 
 test "twelve runners keep their usual pace, whichever seats they have" (seats: [Seat; 12]) {
   crowd = Locks.open(".")
   for seat in seats { crowd.try_take_seat(seat) }
-  expect usual_extra() == 0s
+  expect usual_allowance() == 0s
 }
 
 test "seats are counted past any gap, and hold nobody up" (seats: List<Seat>) {

@@ -14,10 +14,6 @@ import ./record {
   recent_count,
 }
 
-// Only one runner for each job is next, so it can look more often than those that stand by.
-const poll_interval = 5ms
-const standby_interval = 25ms
-
 // Returns once another runner has begun a build that covers the request, or this one has run it.
 pub fn serve(folder: Path, request: Request, delay: Delay, command: Words) {
   // It builds only as the holder of the next lock, and only for a request that needs it.
@@ -55,7 +51,7 @@ pub fn serve(folder: Path, request: Request, delay: Delay, command: Words) {
   // and build for both.
   while delay > 0 and request.delay_left(delay, machine.now()) is some(left) {
     if locks.look().standing(request) is not :uncovered { return }
-    machine.pause(min(left, pace.runner_pause(locks, request, standby_interval)))
+    pace.take_seat_and_pause(locks, request, :standby, at_most: left)
   }
 
   loop {
@@ -64,7 +60,7 @@ pub fn serve(folder: Path, request: Request, delay: Delay, command: Words) {
     is_next = locks.try_take_next(request.job)
     if locks.look().standing(request) is not :uncovered { return }
     if is_next { break }
-    machine.pause(pace.runner_pause(locks, request, standby_interval))
+    pace.take_seat_and_pause(locks, request, :standby)
   }
 
   run_next(locks, request, command)
@@ -190,9 +186,7 @@ fn run_next(locks: Locks, request: Request, command: Words) {
     }
   }
 
-  while not locks.try_take_build() {
-    machine.pause(pace.runner_pause(locks, request, poll_interval))
-  }
+  while not locks.try_take_build() { pace.take_seat_and_pause(locks, request, :next) }
 
   var record = locks.load() else Record.new()
 
@@ -201,7 +195,7 @@ fn run_next(locks: Locks, request: Request, command: Words) {
 
   // The lock was free, so an unfinished run is one whose runner died. Its build may still be going.
   if record.unfinished() is some(orphan) {
-    while machine.is_still_going(orphan) { machine.pause(poll_interval) }
+    while machine.is_still_going(orphan) { pace.pause_for_lost_build() }
 
     // Nobody saw how it ended, so it may have been killed, and what it left may be its workers.
     if orphan.process_in(request.arrived.boot) is some(process) { lineage.stop_leftovers(process) }
