@@ -23,15 +23,13 @@ None.
 ### Requests
 - A request arrives once its names are stored. A launcher that stalls before then may need a later build than those that started with it.
 - Once a launcher has printed anything, killing it loses neither its request nor its names. If its runner, or the one that's starting its build, is killed too before that build begins, the names are kept but the save may wait for the next request.
-- Ctrl-C ends only that caller's wait. To stop a build, kill the process that `status` names.
 - A caller that's suspended gets its own build's result and output, however many builds follow. That run stays in `status`, and its log in the folder, until the first build after the caller has gone.
 - With more than twelve requests waiting, each looks less often, by about a millisecond for each request. So in a large crowd, a caller may see its build begin, or a shared result, a few seconds late.
-- All callers have to be on one machine, and in the same container if there is one.
 
 ### Builds
 - A build has no terminal. It gets the variables of one of its callers, except ONEBUILD_CHANGED and those that begin with STET_. A script needs a #! line.
 - A build is over when its command's own process ends. A command has to wait for any work that counts as part of it, even when it traps a signal and exits.
-- There's no time limit, so a build that hangs holds up later requests. One that kills its own runner every time is rebuilt for as long as a caller waits.
+- A build that kills its own runner every time is rebuilt for as long as a caller waits.
 - A killed build takes with it even a server that it meant to leave. As after a lost build, a process that the runner may not kill is given up on after 5 seconds.
 - A lost build's helper is killed even if it has asked for a build of the same folder, but that request is still built and answered, as rules 1 and 5 need. A build that the lost one asked for in another folder is killed with it, and anyone who shared that gets another.
 - A process that the running build has orphaned still counts as inside it, since the build may be waiting for its output. So a watcher that a build starts is refused until that build has ended.

@@ -1,3 +1,5 @@
+// The command line. Besides `run` and `status`, it has the commands by which onebuild starts copies
+// of itself as runners, gates and relays.
 import cli
 import io
 import system
